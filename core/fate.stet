@@ -1,0 +1,27 @@
+// What became of a code in the next edition. A code's "ground" is whatever it stands for, such as a
+// district's land or a category's products.
+//
+// A fate can also be read against time, to say where a code came from. Then a merge is a split, and
+// a new code is one that ends. So the same functions follow codes in both directions.
+
+pub type Fate =
+  // The named code covers exactly the same ground, whether or not it's spelled the same.
+  | continued(Text)
+  // The ground was divided among these codes. If there's only one, the rest of the ground ended.
+  | split(List<Text>)
+  // All the ground is part of this larger code. If no other code leads to it, the rest is new.
+  | merged(Text)
+  // No code covers the ground any more.
+  | ended
+
+// The fate of each code of an edition.
+pub type Fates = Map<Text, Fate>
+
+// The codes that took over the ground.
+pub fn Fate.targets(self) -> List<Text> {
+  match self {
+    :continued(code) | :merged(code) => [code]
+    :split(parts) => parts
+    :ended => []
+  }
+}
