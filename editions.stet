@@ -5,8 +5,11 @@ pub module
 import ./core/fate
 import ./core/history
 import ./core/revision
+import ./core/trace
 
 pub type Fate = fate.Fate
 pub type History = history.History
+pub type Match = history.Match
+pub type Relation = trace.Relation
 pub type Refusal = revision.Refusal
 pub type Unknown = history.Unknown

@@ -1,10 +1,14 @@
 // The successive editions of one code list.
-import ./fate { Fate }
+import ./fate { Fate, Fates }
 import ./revision { Refusal, Revision }
+import ./trace { Relation, Trace, follow }
 
 // Each revision leads to the edition whose name has the same position. The first starts from an
 // empty list of codes.
 pub type History { names: Set<Text>, revisions: List<Revision> } where names.size == revisions.size
+
+// A code that's related to the one that was asked about.
+pub data Match { edition: Text, code: Text, relation: Relation }
 
 // A name that was never registered. It's a failure, so that a slip can't pass for an ended code.
 pub type Unknown = edition(Text) | code(edition: Text, code: Text)
@@ -38,9 +42,58 @@ pub fn History.codes(self, edition: Str) -> List<Text> fails Unknown {
   @revisions[@position(edition)].backward.keys()
 }
 
+// The codes of the edition `into` that are related to a code, in the order that they were listed.
+// That edition may be earlier or later. There are none if the code's ground isn't covered there.
+pub fn History.translate(self, edition: Str, code: Str, into: Str) -> List<Match> fails Unknown {
+  start = @locate(edition, code)
+  end = @position(into)
+  route = @route(start, end)
+  @matches(end, follow(route, code)[route.size])
+}
+
+// A code's translations into every edition, oldest first, including the code itself.
+pub fn History.related(self, edition: Str, code: Str) -> List<Match> fails Unknown {
+  start = @locate(edition, code)
+  earlier = follow(@route(start, 0), code)
+  later = follow(@route(start, @revisions.size - 1), code)
+
+  var related = List<Match>()
+  for at in 0..@revisions.size {
+    related.append(@matches(at, if at < start { earlier[start - at] } else { later[at - start] }))
+  }
+
+  related
+}
+
 // How many editions came before this one.
-pub fn History.position(self, edition: Str) -> Int fails Unknown {
+internal fn History.position(self, edition: Str) -> Int fails Unknown {
   @names.position(edition) else fail :edition(edition)
+}
+
+// The position of an edition that has to have this code.
+internal fn History.locate(self, edition: Str, code: Str) -> Int fails Unknown {
+  at = @position(edition)
+  if not @revisions[at].backward.has(code) { fail :code(edition, code) }
+  at
+}
+
+// The fates that lead from one edition to another, forward or backward in time.
+fn History.route(self, start: Int, end: Int) -> List<read Fates> {
+  var route = List<read Fates>()
+  if start <= end {
+    for at in start..end { route.push(@revisions[at + 1].forward) }
+  } else {
+    for at in reverse end..start { route.push(@revisions[at + 1].backward) }
+  }
+
+  route
+}
+
+fn History.matches(self, at: Int, reached: Trace) -> List<Match> {
+  listed = @revisions[at].backward
+  codes = reached.codes.keys()
+    .sorted_by(code => listed.position(code) else panic("a fate leads only to listed codes"))
+  codes.map(code => Match { edition: @names.key_at(at), code, relation: reached.relation })
 }
 
 fn History.latest_codes(self) -> Set<Text> {

@@ -1,0 +1,40 @@
+import editions { History }
+
+// Tea is renamed. Fruit splits, and one of its parts later merges with nuts. The code for tapes
+// ends, and is later used for something new.
+pub fn products() -> History {
+  var history = History.new()
+  history.add_edition("2000", ["tea", "fruit", "nuts", "tapes"])
+  history.add_edition(
+    "2010",
+    ["drinks", "fresh", "dried", "nuts"],
+    [
+      ("tea", :continued("drinks")),
+      ("fruit", :split(["dried", "fresh"])),
+      ("nuts", :continued("nuts")),
+      ("tapes", :ended),
+    ],
+  )
+
+  history.add_edition(
+    "2020",
+    ["drinks", "fresh", "snacks", "tapes"],
+    [
+      ("drinks", :continued("drinks")),
+      ("fresh", :continued("fresh")),
+      ("dried", :merged("snacks")),
+      ("nuts", :merged("snacks")),
+    ],
+  )
+
+  history
+}
+
+// A splits in edition 2, and its parts merge into A again in edition 3.
+pub fn rejoined() -> History {
+  var history = History.new()
+  history.add_edition("1", ["A"])
+  history.add_edition("2", ["P", "Q"], [("A", :split(["P", "Q"]))])
+  history.add_edition("3", ["A"], [("P", :merged("A")), ("Q", :merged("A"))])
+  history
+}
