@@ -2,11 +2,14 @@
 
 pub module
 
+import ./core/edition_map
 import ./core/fate
 import ./core/history
 import ./core/revision
 import ./core/trace
 
+pub type EditionMap<V: Owned> = edition_map.EditionMap<V>
+pub type Entry<V: Owned> = edition_map.Entry<V>
 pub type Fate = fate.Fate
 pub type History = history.History
 pub type Match = history.Match

@@ -1,0 +1,56 @@
+import editions { EditionMap, Entry }
+import ./samples { products }
+
+fn shown(entries: [Entry<Int>]) -> List<Text> {
+  entries.map(entry => "{entry.edition} {entry.code} {entry.relation.name} {entry.value}")
+}
+
+test "a value is stored, replaced and removed under its own key" {
+  var labels = EditionMap<Text>.new(products())
+  expect labels.put("2000", "nuts", "Nuts") is none
+  expect labels.put("2000", "nuts", "Edible nuts") == "Nuts"
+  expect labels.get("2010", "nuts") is none
+  expect labels.remove("2010", "nuts") is none
+  expect labels.get("2000", "nuts") == "Edible nuts"
+  expect labels.remove("2000", "nuts") == "Edible nuts"
+  expect labels.lookup("2000", "nuts") == []
+}
+
+test "a lookup finds the related entries of earlier and later editions" {
+  var sales = EditionMap<Int>.new(products())
+  sales.put("2020", "snacks", 4)
+  sales.put("2020", "fresh", 3)
+  sales.put("2000", "nuts", 2)
+  sales.put("2000", "fruit", 1)
+  expect shown(sales.lookup("2010", "nuts")) == ["2000 nuts exact 2", "2020 snacks overlapping 4"]
+  expect shown(sales.lookup("2020", "fresh")) == ["2000 fruit overlapping 1", "2020 fresh exact 3"]
+  expect sales.lookup("2010", "drinks") == []
+}
+
+test "a reused code keeps a value for each meaning" {
+  var sales = EditionMap<Int>.new(products())
+  sales.put("2000", "tapes", 1)
+  expect sales.lookup("2020", "tapes") == []
+  expect sales.put("2020", "tapes", 2) is none
+  expect shown(sales.lookup("2000", "tapes")) == ["2000 tapes exact 1"]
+  expect shown(sales.lookup("2020", "tapes")) == ["2020 tapes exact 2"]
+}
+
+test "an edition that's added later finds the values that were already stored" {
+  var sales = EditionMap<Int>.new()
+  sales.add_edition("1", ["A"])
+  sales.put("1", "A", 7)
+  expect sales.add_edition("2", ["B"]) fails :unaccounted(["A"])
+  sales.add_edition("2", ["B"], [("A", :continued("B"))])
+  sales.put("2", "B", 8)
+  expect sales.history.editions() == ["1", "2"]
+  expect shown(sales.lookup("2", "B")) == ["1 A exact 7", "2 B exact 8"]
+}
+
+test "a key has to be a code of its edition" {
+  var sales = EditionMap<Int>.new(products())
+  expect sales.put("2010", "tea", 1) fails :code("2010", "tea")
+  expect sales.get("2010", "tea") fails :code("2010", "tea")
+  expect sales.remove("1990", "tea") fails :edition("1990")
+  expect sales.lookup("1990", "tea") fails :edition("1990")
+}
