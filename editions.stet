@@ -4,13 +4,16 @@ pub module
 
 import ./core/edition_map
 import ./core/fate
+import ./core/groups
 import ./core/history
 import ./core/revision
 import ./core/trace
 
+pub type Coverage = groups.Coverage
 pub type EditionMap<V: Owned> = edition_map.EditionMap<V>
 pub type Entry<V: Owned> = edition_map.Entry<V>
 pub type Fate = fate.Fate
+pub type Group = groups.Group
 pub type History = history.History
 pub type Match = history.Match
 pub type Relation = trace.Relation

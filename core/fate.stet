@@ -25,3 +25,12 @@ pub fn Fate.targets(self) -> List<Text> {
     :ended => []
   }
 }
+
+// Whether some or all of the ground has no code in the next edition.
+pub fn Fate.loses_ground(self) -> Bool {
+  match self {
+    :continued(_) | :merged(_) => false
+    :split(parts) => parts.size < 2
+    :ended => true
+  }
+}

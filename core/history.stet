@@ -1,5 +1,6 @@
 // The successive editions of one code list.
 import ./fate { Fate, Fates }
+import ./groups { Group, Side, find_groups }
 import ./revision { Refusal, Revision }
 import ./trace { Relation, Trace, follow }
 
@@ -65,6 +66,15 @@ pub fn History.related(self, edition: Str, code: Str) -> List<Match> fails Unkno
   related
 }
 
+// Divides the codes of two editions into the smallest groups that keep related codes together.
+// Either edition may be the earlier one. Groups are in the order of their first `from` code, and
+// then come the `to` codes that are related to none, each on its own.
+pub fn History.comparable_groups(self, from: Str, to: Str) -> List<Group> fails Unknown {
+  start = @position(from)
+  end = @position(to)
+  find_groups(@side(start, end), @side(end, start))
+}
+
 // How many editions came before this one.
 internal fn History.position(self, edition: Str) -> Int fails Unknown {
   @names.position(edition) else fail :edition(edition)
@@ -89,6 +99,10 @@ fn History.route(self, start: Int, end: Int) -> List<read Fates> {
   route
 }
 
+fn History.side(self, start: Int, end: Int) -> Side {
+  Side { codes: @revisions[start].codes(), route: @route(start, end) }
+}
+
 fn History.matches(self, at: Int, reached: Trace) -> List<Match> {
   listed = @revisions[at].backward
   codes = reached.codes.keys()
@@ -98,5 +112,5 @@ fn History.matches(self, at: Int, reached: Trace) -> List<Match> {
 
 fn History.latest_codes(self) -> Set<Text> {
   latest = @revisions.last() else return Set()
-  Set.of(latest.backward.keys())
+  latest.codes()
 }

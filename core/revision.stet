@@ -46,6 +46,9 @@ pub fn Revision.new(earlier: Set<Text>, codes: [Text], stated: [(Text, Fate)]) -
   Revision { forward, backward }
 }
 
+// The codes of the new edition.
+pub fn Revision.codes(self) -> Set<Text> { Set.of(@backward.keys()) }
+
 // Returns the stated fates, if there's exactly one for each earlier code.
 fn account_for(earlier: Set<Text>, stated: [(Text, Fate)]) -> Fates fails Refusal {
   var fates = Fates()

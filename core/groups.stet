@@ -1,0 +1,119 @@
+// Finds the smallest groups of codes that can be compared between two editions, in time that's
+// about linear in the fates between them.
+import graph { UnionFind }
+import ./fate { Fates }
+import ./trace { targets_of }
+
+// How the ground of a group's `to` codes compares with that of its `from` codes.
+pub type Coverage =
+  // It's the same, so their totals can be compared.
+  | same
+  // The `from` codes lead to some ground that the `to` edition doesn't cover.
+  | lost
+  // The `to` codes lead to some ground that the `from` edition doesn't cover.
+  | gained
+  | lost_and_gained
+
+// Codes of two editions that are related to each other, and to no others. One side may be empty.
+pub data Group { from: List<Text>, to: List<Text>, coverage: Coverage }
+
+// An edition's codes, and the route from it to the edition that it's compared with.
+pub data Side { codes: Set<Text>, route: List<read Fates> }
+
+// A number for each code, which it shares with the other codes of its group.
+type Labels = Map<Text, Int>
+
+pub fn find_groups(from: Side, to: Side) -> List<Group> {
+  (from_labels, to_labels) = label_codes(from, to)
+  lost = uncovered_codes(from.route)
+  gained = uncovered_codes(to.route)
+
+  var groups = gather(from_labels, to_labels)
+  for edit group in groups {
+    group.coverage =
+      coverage(group.from.any(code => lost.has(code)), group.to.any(code => gained.has(code)))
+  }
+
+  groups
+}
+
+table coverage(has_lost: Bool, has_gained: Bool) -> Coverage {
+  false | false => :same
+  true  | false => :lost
+  false | true  => :gained
+  true  | true  => :lost_and_gained
+}
+
+// Numbers the `from` codes, and carries those numbers along the route, uniting any that meet. A
+// `to` code that none of them reaches gets a number of its own.
+fn label_codes(from: Side, to: Side) -> (Labels, Labels) {
+  var numbers = Labels()
+  for code in from.codes { numbers[code] = numbers.size }
+
+  survivors = reached_codes(to)
+  var united = UnionFind.new(), carried = numbers
+  for step, fates in from.route {
+    carried = carry(carried, fates, survivors[from.route.size - 1 - step], edit united)
+  }
+
+  roots = united.labels(numbers.size)
+  var from_labels = Labels(), to_labels = Labels()
+  for code, number in numbers { from_labels[code] = roots[number] }
+  for code in to.codes {
+    to_labels[code] = if carried.get(code) is some(number) {
+      roots[number]
+    } else {
+      roots.size + to_labels.size
+    }
+  }
+
+  (from_labels, to_labels)
+}
+
+// Passes each code's number on to its targets. Only `survivors` get one, since two codes needn't be
+// grouped for having met in a code that leads to nothing at the end of the route.
+fn carry(numbers: Labels, fates: Fates, survivors: Set<Text>, edit united: UnionFind) -> Labels {
+  var carried = Labels()
+  for code, number in numbers {
+    for target in fates[code].targets() {
+      if survivors.has(target) {
+        _ = united.union(number, carried.get_or_insert(target, number))
+      }
+    }
+  }
+
+  carried
+}
+
+// The codes that a side's own lead to after each number of steps, from none to its whole route.
+fn reached_codes(side: Side) -> List<Set<Text>> {
+  var reached: List<Set<Text>> = [side.codes]
+  for step, fates in side.route { reached.push(targets_of(reached[step], fates)) }
+  reached
+}
+
+// The codes at the start of a route that lead to some ground that ends along it.
+fn uncovered_codes(route: [read Fates]) -> Set<Text> {
+  var uncovered = Set<Text>()
+  for fates in reverse route {
+    var sources = Set<Text>()
+    for code, fate in fates {
+      if fate.loses_ground() or fate.targets().any(target => uncovered.has(target)) {
+        sources.add(code)
+      }
+    }
+
+    uncovered = sources
+  }
+
+  uncovered
+}
+
+// Makes a group of each label's codes, and leaves its coverage for the caller to set.
+fn gather(from: Labels, to: Labels) -> List<Group> {
+  empty = Group { from: [], to: [], coverage: :same }
+  var groups = Map<Int, Group>()
+  for code, label in from { groups.get_or_insert(label, empty).from.push(code) }
+  for code, label in to { groups.get_or_insert(label, empty).to.push(code) }
+  groups.values()
+}

@@ -1,0 +1,73 @@
+import editions { Group, History }
+import ./samples { products, rejoined }
+
+fn shown(groups: [Group]) -> List<Text> {
+  groups.map(group => "{group.from.join("+")}/{group.to.join("+")} {group.coverage.name}")
+}
+
+test "groups grow only as far as the changes between the two editions need" {
+  history = products()
+  expect shown(history.comparable_groups("2000", "2010"))
+    == ["tea/drinks same", "fruit/fresh+dried same", "nuts/nuts same", "tapes/ lost"]
+  expect shown(history.comparable_groups("2000", "2020"))
+    == ["tea/drinks same", "fruit+nuts/fresh+snacks same", "tapes/ lost", "/tapes gained"]
+}
+
+test "the later edition can come first" {
+  expect shown(products().comparable_groups("2010", "2000"))
+    == ["drinks/tea same", "fresh+dried/fruit same", "nuts/nuts same", "/tapes gained"]
+}
+
+test "an edition compared with itself has a group for each code" {
+  expect shown(rejoined().comparable_groups("2", "2")) == ["P/P same", "Q/Q same"]
+}
+
+test "a split that's undone covers the same ground" {
+  expect shown(rejoined().comparable_groups("1", "3")) == ["A/A same"]
+}
+
+test "codes that met only in one that ended stay apart, and aren't the same" {
+  var history = History.new()
+  history.add_edition("1", ["A", "B"])
+  history.add_edition("2", ["P", "Q", "R"], [("A", :split(["P", "Q"])), ("B", :split(["Q", "R"]))])
+  history.add_edition(
+    "3",
+    ["X", "Y"],
+    [("P", :continued("X")), ("Q", :ended), ("R", :continued("Y"))],
+  )
+  expect shown(history.comparable_groups("1", "2")) == ["A+B/P+Q+R same"]
+  expect shown(history.comparable_groups("1", "3")) == ["A/X lost", "B/Y lost"]
+  expect shown(history.comparable_groups("3", "1")) == ["X/A gained", "Y/B gained"]
+}
+
+test "a code that takes in a new one has gained ground" {
+  var history = History.new()
+  history.add_edition("1", ["A"])
+  history.add_edition("2", ["A", "N"], [("A", :continued("A"))])
+  history.add_edition("3", ["A"], [("A", :merged("A")), ("N", :merged("A"))])
+  expect shown(history.comparable_groups("1", "3")) == ["A/A gained"]
+}
+
+test "a split into one part loses ground, and a merge of one code gains it" {
+  var history = History.new()
+  history.add_edition("1", ["A"])
+  history.add_edition("2", ["A"], [("A", :split(["A"]))])
+  history.add_edition("3", ["A"], [("A", :merged("A"))])
+  expect shown(history.comparable_groups("1", "2")) == ["A/A lost"]
+  expect shown(history.comparable_groups("2", "3")) == ["A/A gained"]
+  expect shown(history.comparable_groups("1", "3")) == ["A/A lost_and_gained"]
+}
+
+test "nothing is related across an empty edition" {
+  var history = History.new()
+  history.add_edition("1", ["A"])
+  history.add_edition("2", [], [("A", :ended)])
+  history.add_edition("3", ["A"])
+  expect shown(history.comparable_groups("1", "3")) == ["A/ lost", "/A gained"]
+  expect history.comparable_groups("2", "2") == []
+}
+
+test "both editions have to exist" {
+  expect products().comparable_groups("1990", "2000") fails :edition("1990")
+  expect products().comparable_groups("2000", "2030") fails :edition("2030")
+}
