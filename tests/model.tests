@@ -1,0 +1,217 @@
+// Compares the package with a model that keeps the ground itself, as parcels that each edition
+// gives to a code. It follows no links: codes are related if they share a parcel.
+import editions { EditionMap, Entry, Fate, Group, History, Match }
+
+// Every edition draws on the same few spellings, so codes are reused all the time.
+type Letter = a | b | c | d | e
+
+type Choice = keep | rename(Letter) | split(Letter, Letter, Letter?) | merge(Letter) | end
+
+// A fate for each letter that's in use, and a letter to list even if nothing leads to it.
+type Draft { choices: [Choice; 5], extra: Letter? }
+
+// Each edition can triple the parcels.
+type Drafts = List<Draft> where it.size <= 5
+
+// A piece of ground, as the code that covers it in each edition so far.
+type Parcel = List<Text?>
+
+type Edition { codes: List<Text>, fates: List<(Text, Fate)> }
+
+type Model { editions: List<Edition> = [], parcels: List<Parcel> = [] }
+
+fn Choice.targets(self, code: Str) -> List<Text> {
+  match self {
+    :keep => [code]
+    :rename(letter) | :merge(letter) => [letter.name]
+    :split(first, second, third) =>
+      Set<Text>.of([first.name, second.name, (third else first).name]).keys()
+    :end => []
+  }
+}
+
+// Makes a valid edition of any draft, by merging the codes that would continue into a shared one.
+fn Draft.edition_after(self, earlier: [Text]) -> Edition {
+  var arrivals = Map<Text, Int>(), fates = List<(Text, Fate)>()
+  if @extra is some(letter) { arrivals[letter.name] = 0 }
+  for at, code in reverse earlier {
+    for target in @choices[at].targets(code) { arrivals.increment(target) }
+  }
+
+  for at, code in earlier {
+    targets = @choices[at].targets(code)
+    fate: Fate = match @choices[at] {
+      :keep | :rename(_) if arrivals[targets[0]] == 1 => :continued(targets[0])
+      :keep | :rename(_) | :merge(_) => :merged(targets[0])
+      :split(_, _, _) => :split(targets)
+      :end => :ended
+    }
+
+    fates.push((code, fate))
+  }
+
+  Edition { codes: arrivals.keys(), fates }
+}
+
+// The codes that a parcel is divided among, where none stands for a piece that ends.
+fn heirs(fate: Fate) -> List<Text?> {
+  match fate {
+    :continued(code) | :merged(code) => [code]
+    :split([part]) => [part, none]
+    :split(parts) => parts.map(part => some(part))
+    :ended => [none]
+  }
+}
+
+fn Edition.fate_of(self, code: Text?) -> Fate {
+  (_, fate) = @fates.first_where(((source, _)) => code == source) else return :ended
+  fate
+}
+
+fn Model.add(edit self, edition: Edition) {
+  var parcels = List<Parcel>()
+  for parcel in @parcels {
+    for heir in heirs(edition.fate_of(parcel[parcel.size - 1])) { parcels.push(parcel + [heir]) }
+  }
+
+  for code in edition.codes {
+    sources = edition.fates.filter(((_, fate)) => heirs(fate).has(code))
+    if sources is [] | [(_, :merged(_))] {
+      var parcel = Parcel.filled(@editions.size, none)
+      parcel.push(code)
+      parcels.push(parcel)
+    }
+  }
+
+  @parcels = parcels
+  @editions.push(edition)
+}
+
+fn Model.new(drafts: Drafts) -> Model {
+  var model = Model {}
+  model.add(Edition { codes: ["a", "b", "c", "d"], fates: [] })
+  for at, draft in drafts { model.add(draft.edition_after(model.editions[at].codes)) }
+  model
+}
+
+// The same editions, each named for its position.
+fn Model.history(self) -> History {
+  var history = History.new()
+  for at, edition in @editions { history.add_edition("{at}", edition.codes, edition.fates) }
+  history
+}
+
+fn Model.ground(self, at: Int, codes: [Text]) -> Set<Int> {
+  var ground = Set<Int>()
+  for number, parcel in @parcels {
+    if parcel[at] is some(code) and codes.has(code) { ground.add(number) }
+  }
+
+  ground
+}
+
+fn Model.continues(self, start: Int, code: Text, end: Int, other: Text) -> Bool {
+  if start > end { return @continues(end, other, start, code) }
+  if start == end { return code == other }
+  @editions[start + 1].fate_of(code) is :continued(next) and @continues(start + 1, next, end, other)
+}
+
+fn Model.translate(self, start: Int, code: Text, end: Int) -> List<Match> {
+  ground = @ground(start, [code])
+  @editions[end].codes.filter(other => @ground(end, [other]).has_any(ground)).map(other => Match {
+    edition: "{end}",
+    code: other,
+    relation: if @continues(start, code, end, other) { :exact } else { :overlapping },
+  })
+}
+
+test "a translation has the codes that share ground, and an exact one shares it all" (
+  drafts: Drafts,
+) {
+  model = Model(drafts)
+  history = model.history()
+  for start, edition in model.editions {
+    for code in edition.codes {
+      for end in 0..model.editions.size {
+        matches = history.translate("{start}", code, "{end}")
+        expect matches == model.translate(start, code, end)
+        for found in matches.filter(each_match => each_match.relation is :exact) {
+          expect model.ground(end, [found.code]) == model.ground(start, [code])
+        }
+      }
+    }
+  }
+}
+
+test "a lookup returns the values of the codes that share ground" (drafts: Drafts, unset: Letter) {
+  model = Model(drafts)
+  var map = EditionMap<Text>.new(model.history())
+  for at, edition in model.editions {
+    for code in edition.codes { map.put("{at}", code, "{code} of {at}") }
+    if edition.codes.has(unset.name) { map.remove("{at}", unset.name) }
+  }
+
+  for start, edition in model.editions {
+    for code in edition.codes {
+      related =
+        List.filled_by(model.editions.size, end => model.translate(start, code, end)).join([])
+      expected = related.filter(found => found.code != unset.name).map(found => Entry<Text> {
+        edition: found.edition,
+        code: found.code,
+        relation: found.relation,
+        value: "{found.code} of {found.edition}",
+      })
+
+      expect map.history.related("{start}", code) == related
+      expect map.lookup("{start}", code) == expected
+    }
+  }
+}
+
+// Whether some of a group's `from` codes could leave it, with every `to` code that they overlap.
+fn Model.can_divide(self, group: Group, start: Int, end: Int) -> Bool {
+  if group.from.is_empty() or group.to.is_empty() { return group.from.size + group.to.size != 1 }
+  whole = @ground(start, group.from)
+  targets = group.to.map(code => @ground(end, [code]))
+  if targets.any(target => not target.has_any(whole)) { return true }
+  for chosen in 1..(1 << group.from.size) - 1 {
+    var leaving = Set<Int>()
+    for at, code in group.from {
+      if ((chosen >> at) & 1) == 1 { leaving.add_all(@ground(start, [code])) }
+    }
+
+    staying = whole.difference(leaving)
+    if not targets.any(target => target.has_any(leaving) and target.has_any(staying)) {
+      return true
+    }
+  }
+
+  false
+}
+
+fn Model.check_group(self, group: Group, start: Int, end: Int) {
+  before = @ground(start, group.from)
+  after = @ground(end, group.to)
+  expect (group.coverage is :lost | :lost_and_gained) == not after.has_all(before)
+  expect (group.coverage is :gained | :lost_and_gained) == not before.has_all(after)
+
+  // No ground moves to or from another group.
+  expect not before.difference(after).has_any(@ground(end, @editions[end].codes))
+  expect not after.difference(before).has_any(@ground(start, @editions[start].codes))
+  expect not @can_divide(group, start, end)
+}
+
+test "groups have each code once, say how their ground compares, and can't be smaller" (
+  drafts: Drafts,
+) {
+  model = Model(drafts)
+  history = model.history()
+  for start, first in model.editions {
+    for end, second in model.editions {
+      groups = history.comparable_groups("{start}", "{end}")
+      expect groups.flat_map(group => group.from).sorted() == first.codes.sorted()
+      expect groups.flat_map(group => group.to).sorted() == second.codes.sorted()
+      for group in groups { model.check_group(group, start, end) }
+    }
+  }
+}
