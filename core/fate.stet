@@ -19,6 +19,8 @@ pub type Fates = Map<Text, Fate>
 
 // The codes that took over the ground.
 pub fn Fate.targets(self) -> List<Text> {
+  claim every code: Text { result.has(code) == @leads_to(code) }
+
   match self {
     :continued(code) | :merged(code) => [code]
     :split(parts) => parts
@@ -33,4 +35,22 @@ pub fn Fate.loses_ground(self) -> Bool {
     :split(parts) => parts.size < 2
     :ended => true
   }
+}
+
+pub spec fn Fate.leads_to(self, target: Text) -> Bool {
+  match self {
+    :continued(code) | :merged(code) => code == target
+    :split(parts) => parts.has(target)
+    :ended => false
+  }
+}
+
+// Whether a code's fate leads to the target.
+pub spec fn links(fates: Fates, code: Text, target: Text) -> Bool {
+  fates.get(code) is some(fate) and fate.leads_to(target)
+}
+
+// Whether a code's fate is to continue as the target.
+pub spec fn continues(fates: Fates, code: Text, target: Text) -> Bool {
+  fates.get(code) is some(:continued(next)) and next == target
 }

@@ -1,12 +1,18 @@
 // The successive editions of one code list.
 import ./fate { Fate, Fates }
 import ./groups { Group, Side, find_groups }
-import ./revision { Refusal, Revision }
+import ./revision { Refusal, Revision, accounts_for, fits }
 import ./trace { Relation, Trace, follow }
 
 // Each revision leads to the edition whose name has the same position. The first starts from an
 // empty list of codes.
 pub type History { names: Set<Text>, revisions: List<Revision> } where names.size == revisions.size
+  // Every code of every edition but the latest is accounted for.
+  claim every at in 1..@revisions.size {
+    every code: Text {
+      @revisions[at].forward.has(code) == @revisions[at - 1].backward.has(code)
+    }
+  }
 
 // A code that's related to the one that was asked about.
 pub data Match { edition: Text, code: Text, relation: Relation }
@@ -29,6 +35,22 @@ pub fn History.new() -> History { History { names: Set(), revisions: [] } }
 // the edition before, so the first edition has none. A listed code that no fate leads to is new.
 pub fn History.add_edition(edit self, name: Str, codes: [Text], fates: [(Text, Fate)] = [])
     fails Refusal {
+  spec count = old @revisions.size
+
+  claim succeeds
+    == (not (old @names).has(name)
+      and accounts_for(fates, (old self).latest_codes())
+      and fits(fates, codes))
+  claim if fails { identical(self, old self) }
+  claim if succeeds {
+    @names.keys() == (old @names).keys() + [name] and identical(@revisions[..count], old @revisions)
+  }
+
+  claim if succeeds { @revisions[count].backward.keys() == codes }
+  claim if succeeds {
+    every (code, fate) in fates { @revisions[count].forward.get(code) == fate }
+  }
+
   if @names.has(name) { fail :duplicate_edition(name) }
   revision = Revision.new(@latest_codes(), codes, fates)
   @names.add(name)
@@ -111,6 +133,10 @@ fn History.matches(self, at: Int, reached: Trace) -> List<Match> {
 }
 
 fn History.latest_codes(self) -> Set<Text> {
+  claim every code: Text {
+    result.has(code) == (@revisions.last() is some(newest) and newest.backward.has(code))
+  }
+
   latest = @revisions.last() else return Set()
   latest.codes()
 }

@@ -1,5 +1,5 @@
 // Checks a new edition against the one before it, and links their codes in both directions.
-import ./fate { Fate, Fates }
+import ./fate { Fate, Fates, continues, links }
 
 pub type Revision {
   // What became of each code of the earlier edition.
@@ -7,6 +7,13 @@ pub type Revision {
   // Where each code of the new edition came from, in the order that the codes were listed.
   pub readonly backward: Fates,
 }
+  // Both directions tell the same story.
+  claim every source: Text, target: Text {
+    links(@forward, source, target) == links(@backward, target, source)
+  }
+  claim every source: Text, target: Text {
+    continues(@forward, source, target) == continues(@backward, target, source)
+  }
 
 // Why an edition wasn't accepted.
 pub type Refusal =
@@ -41,6 +48,16 @@ pub Refusal is Shown {
 
 // Links the earlier edition's codes to the new edition's `codes`, by the fates that were stated.
 pub fn Revision.new(earlier: Set<Text>, codes: [Text], stated: [(Text, Fate)]) -> Revision {
+  claim succeeds == (accounts_for(stated, earlier) and fits(stated, codes))
+  claim if succeeds { result.backward.keys() == codes }
+  claim if succeeds {
+    every code: Text { result.forward.has(code) == earlier.has(code) }
+  }
+
+  claim if succeeds {
+    every (code, fate) in stated { result.forward.get(code) == fate }
+  }
+
   forward = account_for(earlier, stated)
   backward = invert(forward, codes)
   Revision { forward, backward }
@@ -51,8 +68,31 @@ pub fn Revision.codes(self) -> Set<Text> { Set.of(@backward.keys()) }
 
 // Returns the stated fates, if there's exactly one for each earlier code.
 fn account_for(earlier: Set<Text>, stated: [(Text, Fate)]) -> Fates fails Refusal {
+  claim succeeds == accounts_for(stated, earlier)
+  claim if succeeds {
+    every code: Text { result.has(code) == earlier.has(code) }
+  }
+
+  claim if succeeds {
+    every (code, fate) in stated { result.get(code) == fate }
+  }
+
   var fates = Fates()
-  for (code, fate) in stated {
+  for at, (code, fate) in stated {
+    invariant every key: Text {
+      fates.has(key) == any i in 0..at { stated[i].0 == key }
+    }
+
+    invariant every i in 0..at {
+      fates.get(stated[i].0) == stated[i].1
+        and earlier.has(stated[i].0)
+        and is_well_formed(stated[i].1)
+    }
+
+    invariant every i in 0..at {
+      every j in 0..i { stated[i].0 != stated[j].0 }
+    }
+
     if not earlier.has(code) { fail :unknown_source(code) }
     if fates.has(code) { fail :duplicate_fate(code) }
     if fate is :split(parts) and not is_valid_split(parts) { fail :invalid_split(code) }
@@ -71,25 +111,128 @@ fn is_valid_split(parts: [Text]) -> Bool {
 
 // Returns where each of the new codes came from.
 fn invert(forward: Fates, codes: [Text]) -> Fates fails Refusal {
-  var origins = Fates()
-  for code in codes {
-    if origins.has(code) { fail :duplicate_code(code) }
-    origins[code] = :ended
+  proved require every _, fate in forward { is_well_formed(fate) }
+  claim succeeds == (codes.all_distinct(code => code) and can_invert(forward, codes))
+  claim if succeeds { result.keys() == codes }
+  claim if succeeds {
+    every source: Text, target: Text {
+      links(forward, source, target) == links(result, target, source)
+    }
   }
 
-  for source, fate in forward {
-    for target in fate.targets() {
-      edit origin = origins.get(target) else fail :unknown_target(target)
-      if not add_source(edit origin, source, fate) { fail :shared_continuation(target) }
+  claim if succeeds {
+    every source: Text, target: Text {
+      continues(forward, source, target) == continues(result, target, source)
     }
+  }
+
+  var origins = without_sources(codes)
+  for source, fate in forward {
+    invariant origins.keys() == codes
+    invariant every a: Text, b: Text {
+      links(origins, b, a) == (not _rest.has(a) and links(forward, a, b))
+    }
+
+    invariant every a: Text, b: Text {
+      continues(origins, b, a) == (not _rest.has(a) and continues(forward, a, b))
+    }
+
+    invariant every b: Text { origins.get(b) is not some(:split([])) }
+
+    prove every target, origin in origins {
+      if can_invert(forward, codes) and fate.leads_to(target) { can_join(origin, fate) }
+    } by {
+      prove links(forward, source, target)
+      prove if fate is :continued(_) { continues(forward, source, target) }
+      prove if origin is :continued(other) { continues(origins, target, other) }
+      prove if origin is :merged(other) { links(origins, target, other) }
+      prove if origin is :split(others) { links(origins, target, others[0]) }
+    }
+
+    prove every target: Text { fate.leads_to(target) == links(forward, source, target) }
+    link_back(edit origins, source, fate)
   }
 
   origins
 }
 
+fn without_sources(codes: [Text]) -> Fates fails Refusal {
+  claim succeeds == codes.all_distinct(code => code)
+  claim if succeeds {
+    result.keys() == codes and every _, origin in result { origin is :ended }
+  }
+
+  var origins = Fates()
+  for at, code in codes {
+    invariant origins.keys() == codes[..at]
+
+    if origins.has(code) { fail :duplicate_code(code) }
+    origins[code] = :ended
+  }
+
+  origins
+}
+
+// Adds an earlier code to the origin of each code that its fate leads to.
+fn link_back(edit origins: Fates, source: Text, fate: Fate) fails Refusal {
+  proved require is_well_formed(fate)
+  claim succeeds == every target: Text {
+    if fate.leads_to(target) {
+      (old origins).get(target) is some(origin) and can_join(origin, fate)
+    }
+  }
+
+  claim origins.keys() == (old origins).keys()
+  claim if succeeds {
+    every a: Text, b: Text {
+      links(origins, b, a) == (links(old origins, b, a) or (a == source and fate.leads_to(b)))
+    }
+  }
+
+  claim if succeeds {
+    every b: Text {
+      if fate.leads_to(b) {
+        (origins.get(b) is some(:continued(_))) == (fate is :continued(_))
+      } else {
+        origins.get(b) == (old origins).get(b)
+      }
+    }
+  }
+
+  targets = fate.targets()
+  for at, target in targets {
+    invariant origins.keys() == (old origins).keys()
+    invariant every b: Text {
+      if targets[..at].has(b) {
+        (old origins).get(b) is some(origin)
+          and can_join(origin, fate)
+          and (origins.get(b) is some(:continued(_))) == (fate is :continued(_))
+      } else {
+        origins.get(b) == (old origins).get(b)
+      }
+    }
+
+    invariant every a: Text, b: Text {
+      links(origins, b, a) == (links(old origins, b, a) or (a == source and targets[..at].has(b)))
+    }
+
+    edit origin = origins.get(target) else fail :unknown_target(target)
+    if not add_source(edit origin, source, fate) { fail :shared_continuation(target) }
+  }
+}
+
 // Adds a source that had the given fate to a new code's origin. Returns false if a continued code
 // would have to share the new code with another source.
 fn add_source(edit origin: Fate, source: Str, fate: Fate) -> Bool {
+  claim result == can_join(old origin, fate)
+  claim if result {
+    every code: Text {
+      origin.leads_to(code) == (code == source or (old origin).leads_to(code))
+    }
+  }
+
+  claim if result { (origin is :continued(_)) == (fate is :continued(_)) }
+
   if fate is :continued(_) {
     if origin is not :ended { return false }
     origin = :continued(source)
@@ -104,4 +247,45 @@ fn add_source(edit origin: Fate, source: Str, fate: Fate) -> Bool {
   }
 
   true
+}
+
+// Each earlier code has one well-formed fate, and no other code has any.
+pub spec fn accounts_for(stated: [(Text, Fate)], earlier: Set<Text>) -> Bool {
+  (every code in earlier {
+    any (source, _) in stated { source == code }
+  })
+    and (every (source, fate) in stated { earlier.has(source) and is_well_formed(fate) })
+    and stated.all_distinct(((source, _)) => source)
+}
+
+// The new codes differ, the fates lead only to them, and a continued code has no second source.
+pub spec fn fits(stated: [(Text, Fate)], codes: [Text]) -> Bool {
+  codes.all_distinct(code => code)
+    and (every (_, fate) in stated {
+      every target: Text {
+        if fate.leads_to(target) { codes.has(target) }
+      }
+    })
+    and every (source, fate) in stated {
+      every (other, other_fate) in stated {
+        if fate is :continued(target) and other_fate.leads_to(target) { other == source }
+      }
+    }
+}
+
+spec fn is_well_formed(fate: Fate) -> Bool {
+  if fate is :split(parts) { parts.size > 0 and parts.all_distinct(part => part) } else { true }
+}
+
+spec fn can_invert(forward: Fates, codes: [Text]) -> Bool {
+  (every source: Text, target: Text {
+    if links(forward, source, target) { codes.has(target) }
+  })
+    and every source: Text, other: Text, target: Text {
+      if continues(forward, source, target) and links(forward, other, target) { other == source }
+    }
+}
+
+spec fn can_join(origin: Fate, fate: Fate) -> Bool {
+  origin is :ended or (fate is not :continued(_) and origin is not :continued(_))
 }
