@@ -1,8 +1,11 @@
 // The successive editions of one code list.
-import ./fate { Fate, Fates }
+
+part proofs/history
+
+import ./fate { Fate, Fates, continues, links }
 import ./groups { Group, Side, find_groups }
 import ./revision { Refusal, Revision, accounts_for, fits }
-import ./trace { Relation, Trace, follow }
+import ./trace { Relation, Trace, follow, is_step }
 
 // Each revision leads to the edition whose name has the same position. The first starts from an
 // empty list of codes.
@@ -68,21 +71,41 @@ pub fn History.codes(self, edition: Str) -> List<Text> fails Unknown {
 // The codes of the edition `into` that are related to a code, in the order that they were listed.
 // That edition may be earlier or later. There are none if the code's ground isn't covered there.
 pub fn History.translate(self, edition: Str, code: Str, into: Str) -> List<Match> fails Unknown {
+  claim succeeds == (@has_code(edition, code) and @names.has(into))
+  claim if succeeds {
+    every found: Match {
+      result.has(found) == (found.edition == into and @is_match(edition, code, found))
+    }
+  }
+
   start = @locate(edition, code)
   end = @position(into)
-  route = @route(start, end)
-  @matches(end, follow(route, code)[route.size])
+  @matches(end, @traces(start, code, end)[(end - start).abs()])
 }
 
 // A code's translations into every edition, oldest first, including the code itself.
 pub fn History.related(self, edition: Str, code: Str) -> List<Match> fails Unknown {
+  claim succeeds == @has_code(edition, code)
+  claim if succeeds {
+    every found: Match { result.has(found) == @is_match(edition, code, found) }
+  }
+
   start = @locate(edition, code)
-  earlier = follow(@route(start, 0), code)
-  later = follow(@route(start, @revisions.size - 1), code)
+  earlier = @traces(start, code, 0)
+  later = @traces(start, code, @revisions.size - 1)
 
   var related = List<Match>()
   for at in 0..@revisions.size {
-    related.append(@matches(at, if at < start { earlier[start - at] } else { later[at - start] }))
+    invariant every found: Match {
+      related.has(found)
+        == (@is_match(edition, code, found)
+          and @names.position(found.edition) is some(end)
+          and end < at)
+    }
+
+    reached = if at < start { earlier[start - at] } else { later[at - start] }
+    prove @is_trace(start, code, at, reached)
+    related.append(@matches(at, reached))
   }
 
   related
@@ -109,8 +132,43 @@ internal fn History.locate(self, edition: Str, code: Str) -> Int fails Unknown {
   at
 }
 
+// Where a code has led in each edition on the way from `start` to `end`, including both.
+fn History.traces(self, start: Int, code: Text, end: Int) -> List<Trace> {
+  require 0 <= start < @revisions.size, 0 <= end < @revisions.size
+  claim result.size == (end - start).abs() + 1
+  claim every step, reached in result {
+    @is_trace(start, code, if start <= end { start + step } else { start - step }, reached)
+  }
+
+  traces = follow(@route(start, end), code)
+  prove every step in 0..traces.size {
+    @is_trace(start, code, if start <= end { start + step } else { start - step }, traces[step])
+  } by {
+    if start <= end {
+      traced_forward(self, start, code, traces, step)
+    } else {
+      traced_backward(self, start, code, traces, step)
+    }
+  }
+
+  traces
+}
+
 // The fates that lead from one edition to another, forward or backward in time.
 fn History.route(self, start: Int, end: Int) -> List<read Fates> {
+  require 0 <= start < @revisions.size, 0 <= end < @revisions.size
+  claim result.size == (end - start).abs()
+  claim every step in 0..result.size {
+    identical(
+      result[step],
+      if start <= end {
+        @revisions[start + step + 1].forward
+      } else {
+        @revisions[start - step].backward
+      },
+    )
+  }
+
   var route = List<read Fates>()
   if start <= end {
     for at in start..end { route.push(@revisions[at + 1].forward) }
@@ -126,6 +184,14 @@ fn History.side(self, start: Int, end: Int) -> Side {
 }
 
 fn History.matches(self, at: Int, reached: Trace) -> List<Match> {
+  require 0 <= at < @revisions.size
+  claim every found: Match {
+    result.has(found)
+      == (@names.position(found.edition) == at
+        and reached.codes.has(found.code)
+        and found.relation == reached.relation)
+  }
+
   listed = @revisions[at].backward
   codes = reached.codes.keys()
     .sorted_by(code => listed.position(code) else panic("a fate leads only to listed codes"))
@@ -139,4 +205,62 @@ fn History.latest_codes(self) -> Set<Text> {
 
   latest = @revisions.last() else return Set()
   latest.codes()
+}
+
+// Whether a chain of stated fates joins a code of the edition at `start` to one of that at `end`.
+pub spec fn History.is_linked(self, start: Int, code: Text, end: Int, other: Text) -> Bool {
+  decreases (end - start).abs()
+
+  if not (0 <= start < @revisions.size and 0 <= end < @revisions.size) { return false }
+  if start == end { return code == other }
+  if start < end {
+    any source: Text {
+      @is_linked(start, code, end - 1, source) and links(@revisions[end].forward, source, other)
+    }
+  } else {
+    any target: Text {
+      @is_linked(start, code, end + 1, target) and links(@revisions[end + 1].forward, other, target)
+    }
+  }
+}
+
+// Whether there's such a chain whose fates are all `continued`.
+pub spec fn History.is_continued(self, start: Int, code: Text, end: Int, other: Text) -> Bool {
+  decreases (end - start).abs()
+
+  if not (0 <= start < @revisions.size and 0 <= end < @revisions.size) { return false }
+  if start == end { return code == other }
+  if start < end {
+    any source: Text {
+      @is_continued(start, code, end - 1, source)
+        and continues(@revisions[end].forward, source, other)
+    }
+  } else {
+    any target: Text {
+      @is_continued(start, code, end + 1, target)
+        and continues(@revisions[end + 1].forward, other, target)
+    }
+  }
+}
+
+// Whether a trace has just the codes at `end` that a code is linked to, and the right relation.
+spec fn History.is_trace(self, start: Int, code: Text, end: Int, reached: Trace) -> Bool {
+  (every other: Text {
+    reached.codes.has(other) == @is_linked(start, code, end, other)
+  })
+    and every other: Text {
+      reached.is_exactly(other) == @is_continued(start, code, end, other)
+    }
+}
+
+// Whether a match is linked to this code, and is exact just if the code was continued all the way.
+pub spec fn History.is_match(self, edition: Text, code: Text, found: Match) -> Bool {
+  start = @names.position(edition) else return false
+  end = @names.position(found.edition) else return false
+  @is_linked(start, code, end, found.code)
+    and (found.relation is :exact) == @is_continued(start, code, end, found.code)
+}
+
+pub spec fn History.has_code(self, edition: Text, code: Text) -> Bool {
+  @names.position(edition) is some(at) and @revisions[at].backward.has(code)
 }
