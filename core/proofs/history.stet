@@ -1,4 +1,5 @@
-// Inductions that turn a trace's single steps into a whole chain of fates.
+// Inductions that turn the single steps of a trace into a chain of fates, and then the harms that
+// such chains rule out.
 
 part of history
 
@@ -30,4 +31,42 @@ proof fn traced_backward(history: History, start: Int, code: Text, traces: [Trac
     traced_backward(history, start, code, traces, step - 1)
     prove is_step(traces[step - 1], history.revisions[start - step + 1].backward, traces[step])
   }
+}
+
+// A code that was split, merged or ended has no exact match in any later edition, from either side.
+pub proof fn only_continued_is_exact(history: History, start: Int, code: Text, end: Int) {
+  require 0 <= start < end < history.revisions.size
+  require history.revisions[start + 1].forward.get(code) is not some(:continued(_))
+  claim every other: Text {
+    not history.is_continued(start, code, end, other)
+      and not history.is_continued(end, other, start, code)
+  }
+
+  if end > start + 1 { only_continued_is_exact(history, start, code, end - 1) }
+}
+
+// A code that ended is related to nothing in any later edition, even a code that's spelled the
+// same.
+pub proof fn ended_stays_ended(history: History, start: Int, code: Text, end: Int) {
+  require 0 <= start < end < history.revisions.size
+  require history.revisions[start + 1].forward.get(code) is some(:ended)
+  claim every other: Text {
+    not history.is_linked(start, code, end, other)
+      and not history.is_linked(end, other, start, code)
+  }
+
+  if end > start + 1 { ended_stays_ended(history, start, code, end - 1) }
+}
+
+// An exact match leaves nothing out: the code is related to no other in that edition.
+pub proof fn exact_is_alone(history: History, start: Int, code: Text, end: Int) {
+  decreases (end - start).abs()
+  claim every same: Text, other: Text {
+    if history.is_continued(start, code, end, same) {
+      history.is_linked(start, code, end, other) == (other == same)
+    }
+  }
+
+  if start < end { exact_is_alone(history, start, code, end - 1) }
+  if start > end { exact_is_alone(history, start, code, end + 1) }
 }
