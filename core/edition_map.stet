@@ -1,11 +1,12 @@
 // Values that are stored under an edition and a code, and can be found from any other edition.
 import ./fate { Fate }
-import ./history { History, Unknown }
+import ./history { History, Match, Unknown }
 import ./revision { Refusal }
 import ./trace { Relation }
 
 // There's a Map of values for each edition, so a reused code never meets its earlier value.
 pub type EditionMap<V: Owned> { pub readonly history: History, values: List<Map<Text, V>> }
+  claim @values.size == @history.editions().size
 
 // A stored value, where it's stored, and how that code is related to the one that was looked up.
 pub data Entry<V: Owned> { edition: Text, code: Text, relation: Relation, value: V }
@@ -19,6 +20,17 @@ pub fn EditionMap.new(take history: History = History.new()) -> EditionMap<V> {
 // Adds the next edition, as `History.add_edition` does. Stored values keep their keys.
 pub fn EditionMap.add_edition(edit self, name: Str, codes: [Text], fates: [(Text, Fate)] = [])
     fails Refusal {
+  claim succeeds == (old @history).accepts(name, codes, fates)
+  claim if succeeds {
+    @history.extends(old @history, name, codes, fates)
+  } else {
+    identical(self, old self)
+  }
+
+  claim every edition: Text, code: Text {
+    identical(@stored(edition, code), (old self).stored(edition, code))
+  }
+
   @history.add_edition(name, codes, fates)
   @values.push(Map())
 }
@@ -26,12 +38,25 @@ pub fn EditionMap.add_edition(edit self, name: Str, codes: [Text], fates: [(Text
 // Stores a value, and returns the one that it replaces.
 pub fn EditionMap.put(edit self, edition: Str, code: Str, take value: V) -> ignorable V?
     fails Unknown {
+  claim succeeds == @history.has_code(edition, code)
+  claim if succeeds {
+    identical(@stored(edition, code), some(old value))
+  } else {
+    identical(self, old self)
+  }
+
+  claim @differs_only_at(old self, edition, code)
+
   at = @history.locate(edition, code)
   @values[at].put(code, value)
 }
 
 // Removes the value that's stored under this very edition and code, and returns it.
 pub fn EditionMap.remove(edit self, edition: Str, code: Str) -> ignorable V? fails Unknown {
+  claim succeeds == @history.has_code(edition, code)
+  claim if succeeds { @stored(edition, code) is none } else { identical(self, old self) }
+  claim @differs_only_at(old self, edition, code)
+
   at = @history.locate(edition, code)
   @values[at].swap_remove(code)
 }
@@ -39,6 +64,8 @@ pub fn EditionMap.remove(edit self, edition: Str, code: Str) -> ignorable V? fai
 // The value that's stored under this very edition and code.
 pub fn EditionMap.get(self, edition: Str, code: Str) -> read V? fails Unknown {
   from self
+  claim succeeds == @history.has_code(edition, code)
+  claim if succeeds { identical(result, @stored(edition, code)) }
 
   @values[@history.locate(edition, code)].get(code)
 }
@@ -47,8 +74,30 @@ pub fn EditionMap.get(self, edition: Str, code: Str) -> read V? fails Unknown {
 // comes first, and each edition's codes are in the order that they were listed.
 pub fn EditionMap.lookup<V: Owned + Copy>(self, edition: Str, code: Str) -> List<Entry<V>>
     fails Unknown {
+  claim succeeds == @history.has_code(edition, code)
+  claim if succeeds {
+    every entry in result {
+      @history.is_match(edition, code, entry.as_match())
+        and identical(some(entry.value), @stored(entry.edition, entry.code))
+    }
+  }
+
+  claim if succeeds {
+    every found: Match {
+      if @history.is_match(edition, code, found)
+          and @stored(found.edition, found.code) is not none {
+        any entry in result { entry.as_match() == found }
+      }
+    }
+  }
+
   var entries = List<Entry<V>>()
-  for found in @history.related(edition, code) {
+  related = @history.related(edition, code)
+  for at, found in related {
+    invariant every done in related[..at] {
+      @stored(done.edition, done.code) is none or any entry in entries { entry.as_match() == done }
+    }
+
     value = @get(found.edition, found.code) else continue
     entries.push(Entry {
       edition: found.edition,
@@ -59,4 +108,20 @@ pub fn EditionMap.lookup<V: Owned + Copy>(self, edition: Str, code: Str) -> List
   }
 
   entries
+}
+
+pub spec fn EditionMap.stored(self, edition: Text, code: Text) -> V? {
+  (try @values.get(try @history.position_of(edition))).get(code)
+}
+
+// Whether the history, and the value under every other key, are as they were before.
+spec fn EditionMap.differs_only_at(self, before: EditionMap<V>, edition: Text, code: Text) -> Bool {
+  identical(@history, before.history) and every other_edition: Text, other_code: Text {
+    (other_edition == edition and other_code == code)
+      or identical(@stored(other_edition, other_code), before.stored(other_edition, other_code))
+  }
+}
+
+spec fn Entry.as_match(self) -> Match {
+  Match { edition: @edition, code: @code, relation: @relation }
 }

@@ -38,21 +38,8 @@ pub fn History.new() -> History { History { names: Set(), revisions: [] } }
 // the edition before, so the first edition has none. A listed code that no fate leads to is new.
 pub fn History.add_edition(edit self, name: Str, codes: [Text], fates: [(Text, Fate)] = [])
     fails Refusal {
-  spec count = old @revisions.size
-
-  claim succeeds
-    == (not (old @names).has(name)
-      and accounts_for(fates, (old self).latest_codes())
-      and fits(fates, codes))
-  claim if fails { identical(self, old self) }
-  claim if succeeds {
-    @names.keys() == (old @names).keys() + [name] and identical(@revisions[..count], old @revisions)
-  }
-
-  claim if succeeds { @revisions[count].backward.keys() == codes }
-  claim if succeeds {
-    every (code, fate) in fates { @revisions[count].forward.get(code) == fate }
-  }
+  claim succeeds == (old self).accepts(name, codes, fates)
+  claim if succeeds { @extends(old self, name, codes, fates) } else { identical(self, old self) }
 
   if @names.has(name) { fail :duplicate_edition(name) }
   revision = Revision.new(@latest_codes(), codes, fates)
@@ -86,6 +73,10 @@ pub fn History.translate(self, edition: Str, code: Str, into: Str) -> List<Match
 // A code's translations into every edition, oldest first, including the code itself.
 pub fn History.related(self, edition: Str, code: Str) -> List<Match> fails Unknown {
   claim succeeds == @has_code(edition, code)
+  claim if succeeds {
+    every found in result { @has_code(found.edition, found.code) }
+  }
+
   claim if succeeds {
     every found: Match { result.has(found) == @is_match(edition, code, found) }
   }
@@ -207,6 +198,27 @@ fn History.latest_codes(self) -> Set<Text> {
   latest.codes()
 }
 
+// The claims above are written in terms of these definitions.
+
+pub spec fn History.accepts(self, name: Text, codes: [Text], fates: [(Text, Fate)]) -> Bool {
+  not @names.has(name) and accounts_for(fates, @latest_codes()) and fits(fates, codes)
+}
+
+// Whether this is the history `before` with one more edition, which is recorded as it was stated.
+pub spec fn History.extends(
+  self,
+  before: History,
+  name: Text,
+  codes: [Text],
+  fates: [(Text, Fate)],
+) -> Bool {
+  added = @revisions.last() else return false
+  @names.keys() == before.names.keys() + [name]
+    and identical(@revisions[..@revisions.size - 1], before.revisions)
+    and added.backward.keys() == codes
+    and every (code, fate) in fates { added.forward.get(code) == fate }
+}
+
 // Whether a chain of stated fates joins a code of the edition at `start` to one of that at `end`.
 pub spec fn History.is_linked(self, start: Int, code: Text, end: Int, other: Text) -> Bool {
   decreases (end - start).abs()
@@ -264,3 +276,5 @@ pub spec fn History.is_match(self, edition: Text, code: Text, found: Match) -> B
 pub spec fn History.has_code(self, edition: Text, code: Text) -> Bool {
   @names.position(edition) is some(at) and @revisions[at].backward.has(code)
 }
+
+pub spec fn History.position_of(self, edition: Text) -> Int? { @names.position(edition) }
