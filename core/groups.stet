@@ -24,6 +24,9 @@ pub data Side { codes: Set<Text>, route: List<read Fates> }
 type Labels = Map<Text, Int>
 
 pub fn find_groups(from: Side, to: Side) -> List<Group> {
+  claim every code: Text { count_from(result, code) == once_if(from.codes.has(code)) }
+  claim every code: Text { count_to(result, code) == once_if(to.codes.has(code)) }
+
   (from_labels, to_labels) = label_codes(from, to)
   lost = uncovered_codes(from.route)
   gained = uncovered_codes(to.route)
@@ -47,8 +50,17 @@ table coverage(has_lost: Bool, has_gained: Bool) -> Coverage {
 // Numbers the `from` codes, and carries those numbers along the route, uniting any that meet. A
 // `to` code that none of them reaches gets a number of its own.
 fn label_codes(from: Side, to: Side) -> (Labels, Labels) {
+  claim every code: Text { result.0.has(code) == from.codes.has(code) }
+  claim every code: Text { result.1.has(code) == to.codes.has(code) }
+
   var numbers = Labels()
-  for code in from.codes { numbers[code] = numbers.size }
+  for code in from.codes {
+    invariant every key: Text {
+      numbers.has(key) == (from.codes.has(key) and not _rest.has(key))
+    }
+
+    numbers[code] = numbers.size
+  }
 
   survivors = reached_codes(to)
   var united = UnionFind.new(), carried = numbers
@@ -58,7 +70,14 @@ fn label_codes(from: Side, to: Side) -> (Labels, Labels) {
 
   roots = united.labels(numbers.size)
   var from_labels = Labels(), to_labels = Labels()
-  for code, number in numbers { from_labels[code] = roots[number] }
+  for code, number in numbers {
+    invariant every key: Text {
+      from_labels.has(key) == (numbers.has(key) and not _rest.has(key))
+    }
+
+    from_labels[code] = roots[number]
+  }
+
   for code in to.codes {
     to_labels[code] = if carried.get(code) is some(number) {
       roots[number]
@@ -111,9 +130,42 @@ fn uncovered_codes(route: [read Fates]) -> Set<Text> {
 
 // Makes a group of each label's codes, and leaves its coverage for the caller to set.
 fn gather(from: Labels, to: Labels) -> List<Group> {
+  claim every code: Text { count_from(result, code) == once_if(from.has(code)) }
+  claim every code: Text { count_to(result, code) == once_if(to.has(code)) }
+
   empty = Group { from: [], to: [], coverage: :same }
   var groups = Map<Int, Group>()
-  for code, label in from { groups.get_or_insert(label, empty).from.push(code) }
-  for code, label in to { groups.get_or_insert(label, empty).to.push(code) }
+  for code, label in from {
+    invariant every key: Text {
+      count_from(groups.values(), key) == once_if(from.has(key) and not _rest.has(key))
+    }
+
+    invariant every key: Text { count_to(groups.values(), key) == 0 }
+
+    groups.get_or_insert(label, empty).from.push(code)
+  }
+
+  for code, label in to {
+    invariant every key: Text { count_from(groups.values(), key) == once_if(from.has(key)) }
+    invariant every key: Text {
+      count_to(groups.values(), key) == once_if(to.has(key) and not _rest.has(key))
+    }
+
+    groups.get_or_insert(label, empty).to.push(code)
+  }
+
   groups.values()
+}
+
+// How many times a code appears on each side of the groups.
+pub spec fn count_from(groups: [Group], code: Text) -> Int {
+  groups.sum(group => group.from.count_of(code))
+}
+
+pub spec fn count_to(groups: [Group], code: Text) -> Int {
+  groups.sum(group => group.to.count_of(code))
+}
+
+pub spec fn once_if(is_listed: Bool) -> Int {
+  if is_listed { 1 } else { 0 }
 }

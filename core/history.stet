@@ -3,7 +3,7 @@
 part proofs/history
 
 import ./fate { Fate, Fates, continues, links }
-import ./groups { Group, Side, find_groups }
+import ./groups { Group, Side, count_from, count_to, find_groups, once_if }
 import ./revision { Refusal, Revision, accounts_for, fits }
 import ./trace { Relation, Trace, follow, is_step }
 
@@ -106,6 +106,14 @@ pub fn History.related(self, edition: Str, code: Str) -> List<Match> fails Unkno
 // Either edition may be the earlier one. Groups are in the order of their first `from` code, and
 // then come the `to` codes that are related to none, each on its own.
 pub fn History.comparable_groups(self, from: Str, to: Str) -> List<Group> fails Unknown {
+  claim succeeds == (@names.has(from) and @names.has(to))
+  claim if succeeds {
+    every code: Text {
+      count_from(result, code) == once_if(@has_code(from, code))
+        and count_to(result, code) == once_if(@has_code(to, code))
+    }
+  }
+
   start = @position(from)
   end = @position(to)
   find_groups(@side(start, end), @side(end, start))
