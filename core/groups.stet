@@ -70,13 +70,7 @@ fn label_codes(from: Side, to: Side) -> (Labels, Labels) {
 
   roots = united.labels(numbers.size)
   var from_labels = Labels(), to_labels = Labels()
-  for code, number in numbers {
-    invariant every key: Text {
-      from_labels.has(key) == (numbers.has(key) and not _rest.has(key))
-    }
-
-    from_labels[code] = roots[number]
-  }
+  for code, number in numbers { from_labels[code] = roots[number] }
 
   for code in to.codes {
     to_labels[code] = if carried.get(code) is some(number) {

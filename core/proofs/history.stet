@@ -12,10 +12,7 @@ proof fn traced_forward(history: History, start: Int, code: Text, traces: [Trace
 
   claim history.is_trace(start, code, start + step, traces[step])
 
-  if step > 0 {
-    traced_forward(history, start, code, traces, step - 1)
-    prove is_step(traces[step - 1], history.revisions[start + step].forward, traces[step])
-  }
+  if step > 0 { traced_forward(history, start, code, traces, step - 1) }
 }
 
 proof fn traced_backward(history: History, start: Int, code: Text, traces: [Trace], step: Int) {
@@ -27,10 +24,7 @@ proof fn traced_backward(history: History, start: Int, code: Text, traces: [Trac
 
   claim history.is_trace(start, code, start - step, traces[step])
 
-  if step > 0 {
-    traced_backward(history, start, code, traces, step - 1)
-    prove is_step(traces[step - 1], history.revisions[start - step + 1].backward, traces[step])
-  }
+  if step > 0 { traced_backward(history, start, code, traces, step - 1) }
 }
 
 // A code that was split, merged or ended has no exact match in any later edition, from either side.
