@@ -27,3 +27,8 @@ test "a refused edition changes nothing, and can be tried again" {
   history.add_edition("2", [], [("A", :ended)])
   expect history.codes("2") == []
 }
+
+test "a failure names what's unknown" {
+  expect "{Unknown.edition("1990")}" == "there's no edition named 1990"
+  expect "{Unknown.code("2000", "A")}" == "edition 2000 has no code A"
+}
