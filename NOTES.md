@@ -21,3 +21,13 @@
 5. Comparable groups contain each code of both editions exactly once.
 6. A group that's marked as the same covers the same ground in both editions, and no group could be
    made smaller.
+
+## Other rules
+- Editions form a single line. One that's been accepted can't be changed or removed.
+- Names and codes are any text, compared byte for byte, so "01" isn't "1". An edition may be empty.
+- An edition is refused if it lists a code twice, or if a split has no parts or names one twice.
+- The fates don't say which ground went where. So after a merge and then a split, every source is
+  taken to overlap every part, and to lose ground if any part ends.
+- A lookup goes straight back or forward in time. The parts of a split aren't related to each other.
+- A group's `lost` and `gained` are read from `from` to `to`, even if `to` is the earlier edition.
+- Values are never added up or shared out among overlapping codes.

@@ -1,4 +1,5 @@
 // A map over code lists whose codes are renamed, split and merged between editions.
+// Start from EditionMap, or from History if you have no values to store.
 
 pub module
 
