@@ -104,7 +104,8 @@ pub fn History.related(self, edition: Str, code: Str) -> List<Match> fails Unkno
 
 // Divides the codes of two editions into the smallest groups that keep related codes together.
 // Either edition may be the earlier one. Groups are in the order of their first `from` code, and
-// then come the `to` codes that are related to none, each on its own.
+// then come the `to` codes that are related to none, each on its own. Within a group, codes are in
+// the order that they were listed.
 pub fn History.comparable_groups(self, from: Str, to: Str) -> List<Group> fails Unknown {
   claim succeeds == (@names.has(from) and @names.has(to))
   claim if succeeds {

@@ -13,6 +13,20 @@ test "groups grow only as far as the changes between the two editions need" {
     == ["tea/drinks same", "fruit+nuts/fresh+snacks same", "tapes/ lost", "/tapes gained"]
 }
 
+test "the order is that of the lists, and not of the spellings or the fates" {
+  var history = History.new()
+  history.add_edition("1", ["D", "B", "C", "A"])
+  history.add_edition(
+    "2",
+    ["N", "Z", "X", "M", "Y"],
+    [("A", :split(["Y", "Z"])), ("C", :continued("X")), ("B", :ended), ("D", :merged("Y"))],
+  )
+  expect shown(history.comparable_groups("1", "2"))
+    == ["D+A/Z+Y same", "B/ lost", "C/X same", "/N gained", "/M gained"]
+  expect shown(history.comparable_groups("2", "1"))
+    == ["N/ lost", "Z+Y/D+A same", "X/C same", "M/ lost", "/B gained"]
+}
+
 test "the later edition can come first" {
   expect shown(products().comparable_groups("2010", "2000"))
     == ["drinks/tea same", "fresh+dried/fruit same", "nuts/nuts same", "/tapes gained"]

@@ -1,6 +1,6 @@
 // Compares the package with a model that keeps the ground itself, as parcels that each edition
 // gives to a code. It follows no links: codes are related if they share a parcel.
-import editions { EditionMap, Entry, Fate, Group, History, Match }
+import editions { Coverage, EditionMap, Entry, Fate, Group, History, Match }
 
 // Every edition draws on the same few spellings, so codes are reused all the time.
 type Letter = a | b | c | d | e
@@ -199,6 +199,64 @@ fn Model.check_group(self, group: Group, start: Int, end: Int) {
   expect not before.difference(after).has_any(@ground(end, @editions[end].codes))
   expect not after.difference(before).has_any(@ground(start, @editions[start].codes))
   expect not @can_divide(group, start, end)
+}
+
+// Starts from one code, and takes in each code that shares ground with the other side, until there
+// are no more.
+fn Model.group_around(self, start: Int, code: Text, end: Int) -> Group {
+  var from: List<Text> = [code]
+  loop {
+    to = @codes_on(end, @ground(start, from))
+    wider = @codes_on(start, @ground(end, to))
+    if wider.size <= from.size { return @group_of(start, from, end, to) }
+    from = wider
+  }
+}
+
+// The codes that cover any of this ground, in the order that they were listed.
+fn Model.codes_on(self, at: Int, ground: Set<Int>) -> List<Text> {
+  covering = ground.filter_map(number => @parcels[number][at])
+  @editions[at].codes.filter(code => covering.has(code))
+}
+
+fn Model.group_of(self, start: Int, from: [Text], end: Int, to: [Text]) -> Group {
+  before = @ground(start, from)
+  after = @ground(end, to)
+  coverage: Coverage = match (after.has_all(before), before.has_all(after)) {
+    (true, true) => :same
+    (false, true) => :lost
+    (true, false) => :gained
+    (false, false) => :lost_and_gained
+  }
+
+  Group { from, to, coverage }
+}
+
+fn Model.groups(self, start: Int, end: Int) -> List<Group> {
+  var groups = List<Group>()
+  for code in @editions[start].codes {
+    if not groups.any(group => group.from.has(code)) {
+      groups.push(@group_around(start, code, end))
+    }
+  }
+
+  for code in @editions[end].codes {
+    if not groups.any(group => group.to.has(code)) {
+      groups.push(@group_of(start, [], end, [code]))
+    }
+  }
+
+  groups
+}
+
+test "groups and their codes are in the order that the codes were listed" (drafts: Drafts) {
+  model = Model(drafts)
+  history = model.history()
+  for start in 0..model.editions.size {
+    for end in 0..model.editions.size {
+      expect history.comparable_groups("{start}", "{end}") == model.groups(start, end)
+    }
+  }
 }
 
 test "groups have each code once, say how their ground compares, and can't be smaller" (
