@@ -1,6 +1,7 @@
 // Compares the package with a model that keeps the ground itself, as parcels that each edition
 // gives to a code. It follows no links: codes are related if they share a parcel.
 import editions { Coverage, EditionMap, Entry, Fate, Group, History, Match }
+import random { Rng }
 
 // Every edition draws on the same few spellings, so codes are reused all the time.
 type Letter = a | b | c | d | e
@@ -272,4 +273,72 @@ test "groups have each code once, say how their ground compares, and can't be sm
       for group in groups { model.check_group(group, start, end) }
     }
   }
+}
+
+// Spellings for a wide edition. They're drawn from few enough that many are reused.
+fn random_codes(edit rng: Rng, count: Size) -> List<Text> {
+  rng.sample(List.filled_by(count + 10, number => "{number}"), count)
+}
+
+// Renames most codes, and redraws the others among a pool of new ones. A low `redrawn` leaves many
+// small groups, and a high one chains them into a few large ones.
+fn random_edition(edit rng: Rng, earlier: [Text], redrawn: F64) -> Edition {
+  spellings = random_codes(edit rng, earlier.size + rng.between(4, 14))
+  pool = spellings[earlier.size..]
+  var codes = copy pool, fates = List<(Text, Fate)>()
+  for at, code in earlier {
+    if rng.chance(redrawn) {
+      fates.push((code, random_change(edit rng, pool)))
+    } else {
+      fates.push((code, :continued(spellings[at])))
+      codes.push(spellings[at])
+    }
+  }
+
+  rng.shuffle(edit codes)
+  rng.shuffle(edit fates)
+  Edition { codes, fates }
+}
+
+fn random_change(edit rng: Rng, pool: [Text]) -> Fate {
+  match rng.below(20) {
+    0 => :ended
+    1 => :split(rng.sample(pool, 1))
+    2..=10 => :merged(pool[rng.below(pool.size)])
+    else => :split(rng.sample(pool, rng.between(2, 4)))
+  }
+}
+
+// Seven editions, starting from 40 codes.
+fn Model.wide(seed: u64) -> Model {
+  var rng = random.new(seed), model = Model {}
+  model.add(Edition { codes: random_codes(edit rng, 40), fates: [] })
+  for at in 0..6 {
+    redrawn = rng.float() / 2.0
+    model.add(random_edition(edit rng, model.editions[at].codes, redrawn))
+  }
+
+  model
+}
+
+test "translations and groups agree with the model on dozens of codes" (seed: u64) {
+  model = Model.wide(seed)
+  history = model.history()
+  for (start, end) in [(0, 1), (0, 3), (0, 6), (2, 4), (3, 0), (5, 4), (6, 0)] {
+    expect history.comparable_groups("{start}", "{end}") == model.groups(start, end)
+    for code in model.editions[start].codes.first_items(5) {
+      expect history.translate("{start}", code, "{end}") == model.translate(start, code, end)
+    }
+  }
+}
+
+test "the wide histories have large groups of every coverage" {
+  var seen = Set<Coverage>()
+  for seed in 0..30 {
+    for group in Model.wide(u64(seed)).groups(0, 2) {
+      if group.from.size > 5 and group.to.size > 5 { seen.add(group.coverage) }
+    }
+  }
+
+  expect seen.size == Coverage.all.size
 }
