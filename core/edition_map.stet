@@ -13,6 +13,9 @@ pub data Entry<V: Owned> { edition: Text, code: Text, relation: Relation, value:
 
 // Makes a map that has no values. It keeps its own copy of the history.
 pub fn EditionMap.new(take history: History = History.new()) -> EditionMap<V> {
+  claim identical(result.history, old history)
+  claim every edition: Text, code: Text { result.stored(edition, code) is none }
+
   values = history.editions().map(_ => Map<Text, V>())
   EditionMap { history, values }
 }
@@ -45,6 +48,7 @@ pub fn EditionMap.put(edit self, edition: Str, code: Str, take value: V) -> igno
     identical(self, old self)
   }
 
+  claim if succeeds { identical(result, (old self).stored(edition, code)) }
   claim @differs_only_at(old self, edition, code)
 
   at = @history.locate(edition, code)
@@ -55,6 +59,7 @@ pub fn EditionMap.put(edit self, edition: Str, code: Str, take value: V) -> igno
 pub fn EditionMap.remove(edit self, edition: Str, code: Str) -> ignorable V? fails Unknown {
   claim succeeds == @history.has_code(edition, code)
   claim if succeeds { @stored(edition, code) is none } else { identical(self, old self) }
+  claim if succeeds { identical(result, (old self).stored(edition, code)) }
   claim @differs_only_at(old self, edition, code)
 
   at = @history.locate(edition, code)

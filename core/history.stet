@@ -32,7 +32,11 @@ pub Unknown is Shown {
   }
 }
 
-pub fn History.new() -> History { History { names: Set(), revisions: [] } }
+pub fn History.new() -> History {
+  claim result.editions().is_empty()
+
+  History { names: Set(), revisions: [] }
+}
 
 // Adds the next edition. `codes` is its whole list, and `fates` says what became of each code of
 // the edition before, so the first edition has none. A listed code that no fate leads to is new.
