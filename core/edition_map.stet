@@ -96,11 +96,21 @@ pub fn EditionMap.lookup<V: Owned + Copy>(self, edition: Str, code: Str) -> List
     }
   }
 
+  claim if succeeds { @history.is_in_order(result.map(entry => entry.as_match())) }
+
+  // A value that was returned twice would be counted twice in a total.
+  claim if succeeds { result.all_distinct(entry => (entry.edition, entry.code)) }
+
   var entries = List<Entry<V>>()
   related = @history.related(edition, code)
   for at, found in related {
     invariant every done in related[..at] {
       @stored(done.edition, done.code) is none or any entry in entries { entry.as_match() == done }
+    }
+
+    invariant @history.is_in_order(entries.map(entry => entry.as_match()))
+    invariant every entry in entries {
+      every next in at..related.size { @history.comes_before(entry.as_match(), related[next]) }
     }
 
     value = @get(found.edition, found.code) else continue

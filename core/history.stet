@@ -69,6 +69,9 @@ pub fn History.translate(self, edition: Str, code: Str, into: Str) -> List<Match
     }
   }
 
+  claim if succeeds { @is_in_order(result) }
+  claim if succeeds { result.all_distinct(found => found.code) }
+
   start = @locate(edition, code)
   end = @position(into)
   @matches(end, @traces(start, code, end)[(end - start).abs()])
@@ -85,6 +88,9 @@ pub fn History.related(self, edition: Str, code: Str) -> List<Match> fails Unkno
     every found: Match { result.has(found) == @is_match(edition, code, found) }
   }
 
+  claim if succeeds { @is_in_order(result) }
+  claim if succeeds { result.all_distinct(found => (found.edition, found.code)) }
+
   start = @locate(edition, code)
   earlier = @traces(start, code, 0)
   later = @traces(start, code, @revisions.size - 1)
@@ -97,6 +103,8 @@ pub fn History.related(self, edition: Str, code: Str) -> List<Match> fails Unkno
           and @names.position(found.edition) is some(end)
           and end < at)
     }
+
+    invariant @is_in_order(related)
 
     reached = if at < start { earlier[start - at] } else { later[at - start] }
     prove @is_trace(start, code, at, reached)
@@ -196,6 +204,8 @@ fn History.matches(self, at: Int, reached: Trace) -> List<Match> {
         and found.relation == reached.relation)
   }
 
+  claim @is_in_order(result)
+
   listed = @revisions[at].backward
   codes = reached.codes.keys()
     .sorted_by(code => listed.position(code) else panic("a fate leads only to listed codes"))
@@ -284,6 +294,23 @@ pub spec fn History.is_match(self, edition: Text, code: Text, found: Match) -> B
   end = @names.position(found.edition) else return false
   @is_linked(start, code, end, found.code)
     and (found.relation is :exact) == @is_continued(start, code, end, found.code)
+}
+
+pub spec fn History.is_in_order(self, matches: [Match]) -> Bool {
+  every i in 0..matches.size {
+    every j in 0..i { @comes_before(matches[j], matches[i]) }
+  }
+}
+
+// Whether a match is in an older edition than another, or was listed before it in the same one.
+pub spec fn History.comes_before(self, first: Match, second: Match) -> Bool {
+  at = @names.position(first.edition) else return false
+  other_at = @names.position(second.edition) else return false
+  if at != other_at { return at < other_at }
+  listed = @revisions[at].backward
+  listed.position(first.code) is some(place)
+    and listed.position(second.code) is some(other_place)
+    and place < other_place
 }
 
 pub spec fn History.has_code(self, edition: Text, code: Text) -> Bool {
