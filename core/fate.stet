@@ -54,3 +54,18 @@ pub spec fn links(fates: Fates, code: Text, target: Text) -> Bool {
 pub spec fn continues(fates: Fates, code: Text, target: Text) -> Bool {
   fates.get(code) is some(:continued(next)) and next == target
 }
+
+// Whether a code's fate says that some of its ground ends.
+pub spec fn loses(fates: Fates, code: Text) -> Bool {
+  fates.get(code) is some(:ended | :split([] | [_]))
+}
+
+// Whether the fates say that some of the target's ground is new: nothing leads to it, or only one
+// merge does.
+pub spec fn gains(fates: Fates, target: Text) -> Bool {
+  every source: Text, other: Text {
+    if links(fates, source, target) and links(fates, other, target) {
+      other == source and fates.get(source) is some(:merged(_))
+    }
+  }
+}

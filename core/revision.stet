@@ -1,5 +1,5 @@
 // Checks a new edition against the one before it, and links their codes in both directions.
-import ./fate { Fate, Fates, continues, links }
+import ./fate { Fate, Fates, continues, gains, links, loses }
 
 pub type Revision {
   // What became of each code of the earlier edition.
@@ -13,6 +13,11 @@ pub type Revision {
   }
   claim every source: Text, target: Text {
     continues(@forward, source, target) == continues(@backward, target, source)
+  }
+  // Ground ends on the way back just where it was new. So a lone merge is read as a one-part split,
+  // and a lone part of a split as a merge.
+  claim every target: Text {
+    loses(@backward, target) == (@backward.has(target) and gains(@forward, target))
   }
 
 // Why an edition wasn't accepted.
@@ -126,6 +131,12 @@ fn invert(forward: Fates, codes: [Text]) -> Fates fails Refusal {
     }
   }
 
+  claim if succeeds {
+    every target: Text {
+      loses(result, target) == (result.has(target) and gains(forward, target))
+    }
+  }
+
   var origins = without_sources(codes)
   for source, fate in forward {
     invariant origins.keys() == codes
@@ -138,6 +149,13 @@ fn invert(forward: Fates, codes: [Text]) -> Fates fails Refusal {
     }
 
     invariant every b: Text { origins.get(b) is not some(:split([])) }
+    invariant every b: Text {
+      if origins.has(b) and gains(forward, b) { loses(origins, b) }
+    }
+
+    invariant every a: Text, b: Text {
+      if loses(origins, b) and links(origins, b, a) { forward.get(a) is some(:merged(_)) }
+    }
 
     prove every target, origin in origins {
       if can_invert(forward, codes) and fate.leads_to(target) { can_join(origin, fate) }
@@ -150,6 +168,17 @@ fn invert(forward: Fates, codes: [Text]) -> Fates fails Refusal {
     }
 
     prove every target: Text { fate.leads_to(target) == links(forward, source, target) }
+    prove every target, origin in origins {
+      if fate.leads_to(target) and gains(forward, target) {
+        origin is :ended and fate is :merged(_)
+      }
+    } by {
+      prove links(forward, source, target)
+      prove every other: Text { not links(origins, target, other) }
+      prove if origin is :continued(other) | :merged(other) { links(origins, target, other) }
+      prove if origin is :split(others) { links(origins, target, others[0]) }
+    }
+
     link_back(edit origins, source, fate)
   }
 
@@ -176,6 +205,7 @@ fn without_sources(codes: [Text]) -> Fates fails Refusal {
 // Adds an earlier code to the origin of each code that its fate leads to.
 fn link_back(edit origins: Fates, source: Text, fate: Fate) fails Refusal {
   proved require is_well_formed(fate)
+  proved require every b: Text { origins.get(b) is not some(:split([])) }
   claim succeeds == every target: Text {
     if fate.leads_to(target) {
       (old origins).get(target) is some(origin) and can_join(origin, fate)
@@ -199,6 +229,14 @@ fn link_back(edit origins: Fates, source: Text, fate: Fate) fails Refusal {
     }
   }
 
+  claim if succeeds {
+    every b: Text {
+      if fate.leads_to(b) {
+        loses(origins, b) == ((old origins).get(b) is some(:ended) and fate is :merged(_))
+      }
+    }
+  }
+
   targets = fate.targets()
   for at, target in targets {
     invariant origins.keys() == (old origins).keys()
@@ -207,6 +245,7 @@ fn link_back(edit origins: Fates, source: Text, fate: Fate) fails Refusal {
         (old origins).get(b) is some(origin)
           and can_join(origin, fate)
           and (origins.get(b) is some(:continued(_))) == (fate is :continued(_))
+          and loses(origins, b) == (origin is :ended and fate is :merged(_))
       } else {
         origins.get(b) == (old origins).get(b)
       }
@@ -232,6 +271,10 @@ fn add_source(edit origin: Fate, source: Str, fate: Fate) -> Bool {
   }
 
   claim if result { (origin is :continued(_)) == (fate is :continued(_)) }
+
+  claim if result and (old origin) is not :split([]) {
+    (origin is :split([_])) == ((old origin) is :ended and fate is :merged(_) | :ended)
+  }
 
   if fate is :continued(_) {
     if origin is not :ended { return false }
