@@ -3,6 +3,8 @@
 
 pub module
 
+must not panic
+
 import ./core/edition_map
 import ./core/fate
 import ./core/groups

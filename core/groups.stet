@@ -1,7 +1,8 @@
 // Finds the smallest groups of codes that can be compared between two editions, in time that's
 // about linear in the fates between them.
 import graph { UnionFind }
-import ./fate { Fates }
+import ./fate { Fates, links }
+import ./route { can_follow, is_unbroken }
 import ./trace { targets_of }
 
 // How the ground of a group's `to` codes compares with that of its `from` codes.
@@ -24,6 +25,7 @@ pub data Side { codes: Set<Text>, route: List<read Fates> }
 type Labels = Map<Text, Int>
 
 pub fn find_groups(from: Side, to: Side) -> List<Group> {
+  proved require are_opposite(from, to)
   claim every code: Text { count_from(result, code) == once_if(from.codes.has(code)) }
   claim every code: Text { count_to(result, code) == once_if(to.codes.has(code)) }
 
@@ -50,6 +52,7 @@ table coverage(has_lost: Bool, has_gained: Bool) -> Coverage {
 // Numbers the `from` codes, and carries those numbers along the route, uniting any that meet. A
 // `to` code that none of them reaches gets a number of its own.
 fn label_codes(from: Side, to: Side) -> (Labels, Labels) {
+  proved require are_opposite(from, to)
   claim every code: Text { result.0.has(code) == from.codes.has(code) }
   claim every code: Text { result.1.has(code) == to.codes.has(code) }
 
@@ -59,12 +62,19 @@ fn label_codes(from: Side, to: Side) -> (Labels, Labels) {
       numbers.has(key) == (from.codes.has(key) and not _rest.has(key))
     }
 
+    invariant every _, number in numbers { 0 <= number < numbers.size }
+
     numbers[code] = numbers.size
   }
 
   survivors = reached_codes(to)
   var united = UnionFind.new(), carried = numbers
   for step, fates in from.route {
+    invariant every _, number in carried { 0 <= number < numbers.size }
+    invariant if step < from.route.size {
+      every code, _ in carried { from.route[step].has(code) }
+    }
+
     carried = carry(carried, fates, survivors[from.route.size - 1 - step], edit united)
   }
 
@@ -86,9 +96,22 @@ fn label_codes(from: Side, to: Side) -> (Labels, Labels) {
 // Passes each code's number on to its targets. Only `survivors` get one, since two codes needn't be
 // grouped for having met in a code that leads to nothing at the end of the route.
 fn carry(numbers: Labels, fates: Fates, survivors: Set<Text>, edit united: UnionFind) -> Labels {
+  proved require every code, number in numbers { fates.has(code) and 0 <= number < 1 << 32 }
+  claim every target, number in result {
+    any code: Text { numbers.get(code) == number and links(fates, code, target) }
+  }
+
   var carried = Labels()
   for code, number in numbers {
+    invariant every target, held in carried {
+      any source: Text { numbers.get(source) == held and links(fates, source, target) }
+    }
+
     for target in fates[code].targets() {
+      invariant every key, held in carried {
+        any source: Text { numbers.get(source) == held and links(fates, source, key) }
+      }
+
       if survivors.has(target) {
         _ = united.union(number, carried.get_or_insert(target, number))
       }
@@ -100,8 +123,19 @@ fn carry(numbers: Labels, fates: Fates, survivors: Set<Text>, edit united: Union
 
 // The codes that a side's own lead to after each number of steps, from none to its whole route.
 fn reached_codes(side: Side) -> List<Set<Text>> {
+  proved require side.is_valid()
+  claim result.size == side.route.size + 1
+
   var reached: List<Set<Text>> = [side.codes]
-  for step, fates in side.route { reached.push(targets_of(reached[step], fates)) }
+  for step, fates in side.route {
+    invariant reached.size == step + 1
+    invariant if step < side.route.size {
+      every code in reached[step] { side.route[step].has(code) }
+    }
+
+    reached.push(targets_of(reached[step], fates))
+  }
+
   reached
 }
 
@@ -149,6 +183,16 @@ fn gather(from: Labels, to: Labels) -> List<Group> {
   }
 
   groups.values()
+}
+
+// Whether every code that a side's own lead to has a fate, until its route ends.
+pub spec fn Side.is_valid(self) -> Bool {
+  is_unbroken(@route) and every code in @codes { can_follow(@route, code) }
+}
+
+// Whether each side's route is the way back along the other's.
+pub spec fn are_opposite(from: Side, to: Side) -> Bool {
+  from.is_valid() and to.is_valid() and from.route.size == to.route.size
 }
 
 // How many times a code appears on each side of the groups.

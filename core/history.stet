@@ -5,6 +5,7 @@ part proofs/history
 import ./fate { Fate, Fates, continues, links }
 import ./groups { Group, Side, count_from, count_to, find_groups, once_if }
 import ./revision { Refusal, Revision, accounts_for, fits }
+import ./route { can_follow, is_unbroken }
 import ./trace { Relation, Trace, follow, is_step }
 
 // Each revision leads to the edition whose name has the same position. The first starts from an
@@ -74,6 +75,7 @@ pub fn History.translate(self, edition: Str, code: Str, into: Str) -> List<Match
 
   start = @locate(edition, code)
   end = @position(into)
+  proof linked_is_listed(self, start, code, end)
   @matches(end, @traces(start, code, end)[(end - start).abs()])
 }
 
@@ -108,6 +110,7 @@ pub fn History.related(self, edition: Str, code: Str) -> List<Match> fails Unkno
 
     reached = if at < start { earlier[start - at] } else { later[at - start] }
     prove @is_trace(start, code, at, reached)
+    proof linked_is_listed(self, start, code, at)
     related.append(@matches(at, reached))
   }
 
@@ -147,6 +150,7 @@ internal fn History.locate(self, edition: Str, code: Str) -> Int fails Unknown {
 // Where a code has led in each edition on the way from `start` to `end`, including both.
 fn History.traces(self, start: Int, code: Text, end: Int) -> List<Trace> {
   require 0 <= start < @revisions.size, 0 <= end < @revisions.size
+  proved require @revisions[start].backward.has(code)
   claim result.size == (end - start).abs() + 1
   claim every step, reached in result {
     @is_trace(start, code, if start <= end { start + step } else { start - step }, reached)
@@ -181,6 +185,9 @@ fn History.route(self, start: Int, end: Int) -> List<read Fates> {
     )
   }
 
+  claim is_unbroken(result)
+  claim every code, _ in @revisions[start].backward { can_follow(result, code) }
+
   var route = List<read Fates>()
   if start <= end {
     for at in start..end { route.push(@revisions[at + 1].forward) }
@@ -192,11 +199,18 @@ fn History.route(self, start: Int, end: Int) -> List<read Fates> {
 }
 
 fn History.side(self, start: Int, end: Int) -> Side {
+  require 0 <= start < @revisions.size, 0 <= end < @revisions.size
+  claim result.is_valid() and result.route.size == (end - start).abs()
+  claim every code: Text {
+    result.codes.has(code) == @revisions[start].backward.has(code)
+  }
+
   Side { codes: @revisions[start].codes(), route: @route(start, end) }
 }
 
 fn History.matches(self, at: Int, reached: Trace) -> List<Match> {
   require 0 <= at < @revisions.size
+  proved require every code in reached.codes { @revisions[at].backward.has(code) }
   claim every found: Match {
     result.has(found)
       == (@names.position(found.edition) == at
@@ -204,6 +218,7 @@ fn History.matches(self, at: Int, reached: Trace) -> List<Match> {
         and found.relation == reached.relation)
   }
 
+  claim every found in result { @has_code(found.edition, found.code) }
   claim @is_in_order(result)
 
   listed = @revisions[at].backward

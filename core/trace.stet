@@ -1,5 +1,6 @@
 // Follows a code along a route, which is the fates of each edition on the way to another.
 import ./fate { Fates, continues, links }
+import ./route { can_follow, is_unbroken }
 
 pub type Relation =
   // The code was continued through every edition on the way, so it covers the same ground.
@@ -13,12 +14,21 @@ pub type Trace { pub readonly codes: Set<Text>, pub readonly relation: Relation 
 
 // Returns where a code has led after each number of steps, from none to the whole route.
 pub fn follow(route: [read Fates], code: Text) -> List<Trace> {
+  proved require can_follow(route, code) and is_unbroken(route)
   claim result.size == route.size + 1 and result[0].relation is :exact
   claim every other: Text { result[0].codes.has(other) == (other == code) }
   claim every step, fates in route { is_step(result[step], fates, result[step + 1]) }
 
   var traces: List<Trace> = [Trace.exactly(code)]
-  for step, fates in route { traces.push(traces[step].advance(fates)) }
+  for step, fates in route {
+    invariant traces.size == step + 1
+    invariant if step < route.size {
+      every other in traces[step].codes { route[step].has(other) }
+    }
+
+    traces.push(traces[step].advance(fates))
+  }
+
   traces
 }
 
@@ -30,6 +40,7 @@ fn Trace.exactly(code: Text) -> Trace {
 }
 
 fn Trace.advance(self, fates: Fates) -> Trace {
+  proved require every code in @codes { fates.has(code) }
   claim is_step(self, fates, result)
 
   if @relation is :exact and fates[@codes.key_at(0)] is :continued(next) {
@@ -41,6 +52,7 @@ fn Trace.advance(self, fates: Fates) -> Trace {
 
 // The codes that any of these lead to in one step.
 pub fn targets_of(codes: Set<Text>, fates: Fates) -> Set<Text> {
+  proved require every code in codes { fates.has(code) }
   claim every target: Text {
     result.has(target) == any code: Text { codes.has(code) and links(fates, code, target) }
   }

@@ -27,6 +27,18 @@ proof fn traced_backward(history: History, start: Int, code: Text, traces: [Trac
   if step > 0 { traced_backward(history, start, code, traces, step - 1) }
 }
 
+proof fn linked_is_listed(history: History, start: Int, code: Text, end: Int) {
+  require 0 <= start < history.revisions.size, 0 <= end < history.revisions.size
+  require history.revisions[start].backward.has(code)
+  decreases (end - start).abs()
+  claim every other: Text {
+    if history.is_linked(start, code, end, other) { history.revisions[end].backward.has(other) }
+  }
+
+  if start < end { linked_is_listed(history, start, code, end - 1) }
+  if start > end { linked_is_listed(history, start, code, end + 1) }
+}
+
 // A code that was split, merged or ended has no exact match in any later edition, from either side.
 pub proof fn only_continued_is_exact(history: History, start: Int, code: Text, end: Int) {
   require 0 <= start < end < history.revisions.size

@@ -1,0 +1,16 @@
+// What claims say about a route, which is the fates of each edition on the way to another.
+import ./fate { Fates, links }
+
+// Whether the route's first step, if it has one, has a fate for this code.
+pub spec fn can_follow(route: [read Fates], code: Text) -> Bool {
+  route.size == 0 or route[0].has(code)
+}
+
+// Whether each step leads only to codes that have a fate in the next.
+pub spec fn is_unbroken(route: [read Fates]) -> Bool {
+  every step in 1..route.size {
+    every code: Text, target: Text {
+      if links(route[step - 1], code, target) { route[step].has(target) }
+    }
+  }
+}
