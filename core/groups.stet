@@ -2,7 +2,7 @@
 // about linear in the fates between them.
 import graph { UnionFind }
 import ./fate { Fates, links }
-import ./route { can_follow, is_unbroken }
+import ./route { can_follow, is_unbroken, loses_along }
 import ./trace { targets_of }
 
 // How the ground of a group's `to` codes compares with that of its `from` codes.
@@ -28,6 +28,15 @@ pub fn find_groups(from: Side, to: Side) -> List<Group> {
   proved require are_opposite(from, to)
   claim every code: Text { count_from(result, code) == once_if(from.codes.has(code)) }
   claim every code: Text { count_to(result, code) == once_if(to.codes.has(code)) }
+  claim every group in result {
+    (every code in group.from { from.codes.has(code) })
+      and every code in group.to { to.codes.has(code) }
+  }
+
+  claim every group in result {
+    group.coverage.has_lost() == (any code in group.from { loses_along(from.route, 0, code) })
+      and group.coverage.has_gained() == any code in group.to { loses_along(to.route, 0, code) }
+  }
 
   (from_labels, to_labels) = label_codes(from, to)
   lost = uncovered_codes(from.route)
@@ -141,10 +150,18 @@ fn reached_codes(side: Side) -> List<Set<Text>> {
 
 // The codes at the start of a route that lead to some ground that ends along it.
 fn uncovered_codes(route: [read Fates]) -> Set<Text> {
+  claim every code: Text { result.has(code) == loses_along(route, 0, code) }
+
   var uncovered = Set<Text>()
-  for fates in reverse route {
+  for step, fates in reverse route {
+    invariant every key: Text { uncovered.has(key) == loses_along(route, step, key) }
+
     var sources = Set<Text>()
     for code, fate in fates {
+      invariant every key: Text {
+        sources.has(key) == (not _rest.has(key) and loses_along(route, step, key))
+      }
+
       if fate.loses_ground() or fate.targets().any(target => uncovered.has(target)) {
         sources.add(code)
       }
@@ -160,6 +177,9 @@ fn uncovered_codes(route: [read Fates]) -> Set<Text> {
 fn gather(from: Labels, to: Labels) -> List<Group> {
   claim every code: Text { count_from(result, code) == once_if(from.has(code)) }
   claim every code: Text { count_to(result, code) == once_if(to.has(code)) }
+  claim every group in result {
+    (every code in group.from { from.has(code) }) and every code in group.to { to.has(code) }
+  }
 
   empty = Group { from: [], to: [], coverage: :same }
   var groups = Map<Int, Group>()
@@ -194,6 +214,10 @@ pub spec fn Side.is_valid(self) -> Bool {
 pub spec fn are_opposite(from: Side, to: Side) -> Bool {
   from.is_valid() and to.is_valid() and from.route.size == to.route.size
 }
+
+pub spec fn Coverage.has_lost(self) -> Bool { self is :lost | :lost_and_gained }
+
+pub spec fn Coverage.has_gained(self) -> Bool { self is :gained | :lost_and_gained }
 
 // How many times a code appears on each side of the groups.
 pub spec fn count_from(groups: [Group], code: Text) -> Int {

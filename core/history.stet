@@ -2,10 +2,10 @@
 
 part proofs/history
 
-import ./fate { Fate, Fates, continues, links }
+import ./fate { Fate, Fates, continues, gains, links, loses }
 import ./groups { Group, Side, count_from, count_to, find_groups, once_if }
 import ./revision { Refusal, Revision, accounts_for, fits }
-import ./route { can_follow, is_unbroken }
+import ./route { can_follow, is_unbroken, loses_along }
 import ./trace { Relation, Trace, follow, is_step }
 
 // Each revision leads to the edition whose name has the same position. The first starts from an
@@ -130,9 +130,17 @@ pub fn History.comparable_groups(self, from: Str, to: Str) -> List<Group> fails 
     }
   }
 
+  claim if succeeds and @position_of(from) is some(start) and @position_of(to) is some(end) {
+    every group in result { @is_marked_rightly(start, end, group) }
+  }
+
   start = @position(from)
   end = @position(to)
-  find_groups(@side(start, end), @side(end, start))
+  there = @side(start, end)
+  back = @side(end, start)
+  proof route_loses(self, start, end, there.route, 0)
+  proof route_loses(self, end, start, back.route, 0)
+  find_groups(there, back)
 }
 
 // How many editions came before this one.
@@ -173,18 +181,7 @@ fn History.traces(self, start: Int, code: Text, end: Int) -> List<Trace> {
 // The fates that lead from one edition to another, forward or backward in time.
 fn History.route(self, start: Int, end: Int) -> List<read Fates> {
   require 0 <= start < @revisions.size, 0 <= end < @revisions.size
-  claim result.size == (end - start).abs()
-  claim every step in 0..result.size {
-    identical(
-      result[step],
-      if start <= end {
-        @revisions[start + step + 1].forward
-      } else {
-        @revisions[start - step].backward
-      },
-    )
-  }
-
+  claim @is_route(start, end, result)
   claim is_unbroken(result)
   claim every code, _ in @revisions[start].backward { can_follow(result, code) }
 
@@ -200,7 +197,7 @@ fn History.route(self, start: Int, end: Int) -> List<read Fates> {
 
 fn History.side(self, start: Int, end: Int) -> Side {
   require 0 <= start < @revisions.size, 0 <= end < @revisions.size
-  claim result.is_valid() and result.route.size == (end - start).abs()
+  claim result.is_valid() and @is_route(start, end, result.route)
   claim every code: Text {
     result.codes.has(code) == @revisions[start].backward.has(code)
   }
@@ -291,6 +288,45 @@ pub spec fn History.is_continued(self, start: Int, code: Text, end: Int, other: 
         and continues(@revisions[end + 1].forward, other, target)
     }
   }
+}
+
+// Whether a code at `start` leads to some ground that's gone on the way to `end`. Going back in
+// time, that's ground that was new. Either way, this reads only the fates that were stated.
+pub spec fn History.loses_ground(self, start: Int, code: Text, end: Int) -> Bool {
+  decreases (end - start).abs()
+
+  if not (0 <= start < @revisions.size and 0 <= end < @revisions.size) { return false }
+  if start == end { return false }
+  if start < end {
+    loses(@revisions[start + 1].forward, code) or any target: Text {
+      links(@revisions[start + 1].forward, code, target) and @loses_ground(start + 1, target, end)
+    }
+  } else {
+    gains(@revisions[start].forward, code) or any source: Text {
+      links(@revisions[start].forward, source, code) and @loses_ground(start - 1, source, end)
+    }
+  }
+}
+
+pub spec fn History.is_marked_rightly(self, start: Int, end: Int, group: Group) -> Bool {
+  group.coverage.has_lost() == (any code in group.from { @loses_ground(start, code, end) })
+    and group.coverage.has_gained() == any code in group.to { @loses_ground(end, code, start) }
+}
+
+spec fn History.is_route(self, start: Int, end: Int, route: [read Fates]) -> Bool {
+  0 <= start < @revisions.size
+    and 0 <= end < @revisions.size
+    and route.size == (end - start).abs()
+    and every step in 0..route.size {
+      identical(
+        route[step],
+        if start <= end {
+          @revisions[start + step + 1].forward
+        } else {
+          @revisions[start - step].backward
+        },
+      )
+    }
 }
 
 // Whether a trace has just the codes at `end` that a code is linked to, and the right relation.

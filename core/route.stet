@@ -1,5 +1,5 @@
 // What claims say about a route, which is the fates of each edition on the way to another.
-import ./fate { Fates, links }
+import ./fate { Fates, links, loses }
 
 // Whether the route's first step, if it has one, has a fate for this code.
 pub spec fn can_follow(route: [read Fates], code: Text) -> Bool {
@@ -12,5 +12,16 @@ pub spec fn is_unbroken(route: [read Fates]) -> Bool {
     every code: Text, target: Text {
       if links(route[step - 1], code, target) { route[step].has(target) }
     }
+  }
+}
+
+// Whether a code that's `step` steps along a route leads to some ground that ends on the rest of
+// it.
+pub spec fn loses_along(route: [read Fates], step: Int, code: Text) -> Bool {
+  decreases route.size - step
+
+  if not 0 <= step < route.size { return false }
+  loses(route[step], code) or any target: Text {
+    links(route[step], code, target) and loses_along(route, step + 1, target)
   }
 }

@@ -39,6 +39,21 @@ proof fn linked_is_listed(history: History, start: Int, code: Text, end: Int) {
   if start > end { linked_is_listed(history, start, code, end + 1) }
 }
 
+proof fn route_loses(history: History, start: Int, end: Int, route: [read Fates], step: Int) {
+  require history.is_route(start, end, route), 0 <= step <= route.size
+  decreases route.size - step
+
+  spec at = if start <= end { start + step } else { start - step }
+
+  claim every code: Text {
+    if history.revisions[at].backward.has(code) {
+      loses_along(route, step, code) == history.loses_ground(at, code, end)
+    }
+  }
+
+  if step < route.size { route_loses(history, start, end, route, step + 1) }
+}
+
 // A code that was split, merged or ended has no exact match in any later edition, from either side.
 pub proof fn only_continued_is_exact(history: History, start: Int, code: Text, end: Int) {
   require 0 <= start < end < history.revisions.size
