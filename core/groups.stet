@@ -1,8 +1,11 @@
 // Finds the smallest groups of codes that can be compared between two editions, in time that's
 // about linear in the fates between them.
+
+part proofs/groups
+
 import graph { UnionFind }
 import ./fate { Fates, links }
-import ./route { can_follow, is_unbroken, loses_along }
+import ./route { can_follow, is_unbroken, loses_along, reaches }
 import ./trace { targets_of }
 
 // How the ground of a group's `to` codes compares with that of its `from` codes.
@@ -38,6 +41,8 @@ pub fn find_groups(from: Side, to: Side) -> List<Group> {
       and group.coverage.has_gained() == any code in group.to { loses_along(to.route, 0, code) }
   }
 
+  claim every group in result { is_closed(from, to, group) }
+
   (from_labels, to_labels) = label_codes(from, to)
   lost = uncovered_codes(from.route)
   gained = uncovered_codes(to.route)
@@ -64,16 +69,72 @@ fn label_codes(from: Side, to: Side) -> (Labels, Labels) {
   proved require are_opposite(from, to)
   claim every code: Text { result.0.has(code) == from.codes.has(code) }
   claim every code: Text { result.1.has(code) == to.codes.has(code) }
+  claim every code: Text, other: Text {
+    if are_related(from, to, code, other) { result.0.get(code) == result.1.get(other) }
+  }
+
+  numbers = number_codes(from.codes)
+  (carried, united) = carry_along(from, to, numbers)
+  roots = united.labels(numbers.size)
+  (label_sources(numbers, roots), label_targets(to.codes, carried, roots))
+}
+
+fn number_codes(codes: Set<Text>) -> Labels {
+  claim is_numbering(result, codes)
 
   var numbers = Labels()
-  for code in from.codes {
-    invariant every key: Text {
-      numbers.has(key) == (from.codes.has(key) and not _rest.has(key))
+  for at in 0..codes.size {
+    invariant numbers.size == at
+    invariant every code: Text {
+      numbers.get(code)
+        == if codes.position(code) is some(place) and place < at { some(place) } else { none }
     }
 
-    invariant every _, number in numbers { 0 <= number < numbers.size }
+    numbers[codes.key_at(at)] = at
+  }
 
-    numbers[code] = numbers.size
+  numbers
+}
+
+fn label_sources(numbers: Labels, roots: [Size]) -> Labels {
+  proved require every _, number in numbers { 0 <= number < roots.size }
+  claim every code: Text { result.has(code) == numbers.has(code) }
+  claim every code, number in numbers { result.get(code) == Int(roots[number]) }
+
+  var labels = Labels()
+  for code, number in numbers { labels[code] = roots[number] }
+  labels
+}
+
+fn label_targets(codes: Set<Text>, carried: Labels, roots: [Size]) -> Labels {
+  proved require every _, number in carried { 0 <= number < roots.size }
+  claim every code: Text { result.has(code) == codes.has(code) }
+  claim every code, label in result {
+    if carried.get(code) is some(number) { label == roots[number] }
+  }
+
+  var labels = Labels()
+  for code in codes {
+    invariant every key: Text { labels.has(key) == (codes.has(key) and not _rest.has(key)) }
+
+    labels[code] = if carried.get(code) is some(number) {
+      roots[number]
+    } else {
+      roots.size + labels.size
+    }
+  }
+
+  labels
+}
+
+// Returns the numbers that arrive at the `to` codes, and which numbers met on the way.
+fn carry_along(from: Side, to: Side, numbers: Labels) -> (Labels, UnionFind) {
+  proved require are_opposite(from, to) and is_numbering(numbers, from.codes)
+  claim every _, number in result.0 { 0 <= number < numbers.size }
+  claim every code, number in numbers {
+    every other: Text {
+      if are_related(from, to, code, other) { holds_number(result.0, other, number, result.1) }
+    }
   }
 
   survivors = reached_codes(to)
@@ -84,22 +145,19 @@ fn label_codes(from: Side, to: Side) -> (Labels, Labels) {
       every code, _ in carried { from.route[step].has(code) }
     }
 
+    invariant every code, number in numbers {
+      every other: Text {
+        if reaches(from.route, code, step, other) and survivors[from.route.size - step].has(other) {
+          holds_number(carried, other, number, united)
+        }
+      }
+    }
+
+    proof survivors_lead_on(from, to, survivors, step)
     carried = carry(carried, fates, survivors[from.route.size - 1 - step], edit united)
   }
 
-  roots = united.labels(numbers.size)
-  var from_labels = Labels(), to_labels = Labels()
-  for code, number in numbers { from_labels[code] = roots[number] }
-
-  for code in to.codes {
-    to_labels[code] = if carried.get(code) is some(number) {
-      roots[number]
-    } else {
-      roots.size + to_labels.size
-    }
-  }
-
-  (from_labels, to_labels)
+  (carried, united)
 }
 
 // Passes each code's number on to its targets. Only `survivors` get one, since two codes needn't be
@@ -110,30 +168,83 @@ fn carry(numbers: Labels, fates: Fates, survivors: Set<Text>, edit united: Union
     any code: Text { numbers.get(code) == number and links(fates, code, target) }
   }
 
+  claim stays_united(old united, united)
+  claim every code: Text, target: Text {
+    if numbers.get(code) is some(number) and links(fates, code, target) and survivors.has(target) {
+      holds_number(result, target, number, united)
+    }
+  }
+
   var carried = Labels()
   for code, number in numbers {
+    invariant stays_united(old united, united)
+    invariant every source: Text, target: Text {
+      if numbers.get(source) is some(given)
+          and not _rest.has(source)
+          and links(fates, source, target)
+          and survivors.has(target) {
+        holds_number(carried, target, given, united)
+      }
+    }
+
     invariant every target, held in carried {
       any source: Text { numbers.get(source) == held and links(fates, source, target) }
     }
 
-    for target in fates[code].targets() {
-      invariant every key, held in carried {
-        any source: Text { numbers.get(source) == held and links(fates, source, key) }
-      }
-
-      if survivors.has(target) {
-        _ = united.union(number, carried.get_or_insert(target, number))
-      }
-    }
+    pass_on(number, fates[code].targets(), survivors, edit carried, edit united)
   }
 
   carried
 }
 
+// Gives a number to each surviving target, or unites it with the one that the target already has.
+fn pass_on(
+  number: Int,
+  targets: [Text],
+  survivors: Set<Text>,
+  edit carried: Labels,
+  edit united: UnionFind,
+) {
+  proved require 0 <= number < 1 << 32 and every _, held in carried { 0 <= held < 1 << 32 }
+  claim stays_united(old united, united)
+  claim every key: Text {
+    carried.get(key)
+      == if targets.has(key) and survivors.has(key) and not (old carried).has(key) {
+        some(number)
+      } else {
+        (old carried).get(key)
+      }
+  }
+
+  claim every target in targets {
+    if survivors.has(target) { holds_number(carried, target, number, united) }
+  }
+
+  for at, target in targets {
+    invariant stays_united(old united, united)
+    invariant every key: Text {
+      carried.get(key)
+        == if targets[..at].has(key) and survivors.has(key) and not (old carried).has(key) {
+          some(number)
+        } else {
+          (old carried).get(key)
+        }
+    }
+
+    invariant every done in targets[..at] {
+      if survivors.has(done) { holds_number(carried, done, number, united) }
+    }
+
+    if survivors.has(target) {
+      _ = united.union(number, carried.get_or_insert(target, number))
+    }
+  }
+}
+
 // The codes that a side's own lead to after each number of steps, from none to its whole route.
 fn reached_codes(side: Side) -> List<Set<Text>> {
   proved require side.is_valid()
-  claim result.size == side.route.size + 1
+  claim side.leads_through(result)
 
   var reached: List<Set<Text>> = [side.codes]
   for step, fates in side.route {
@@ -181,6 +292,10 @@ fn gather(from: Labels, to: Labels) -> List<Group> {
     (every code in group.from { from.has(code) }) and every code in group.to { to.has(code) }
   }
 
+  claim every group in result {
+    any label: Int { has_label(group, label, from, to) }
+  }
+
   empty = Group { from: [], to: [], coverage: :same }
   var groups = Map<Int, Group>()
   for code, label in from {
@@ -189,6 +304,13 @@ fn gather(from: Labels, to: Labels) -> List<Group> {
     }
 
     invariant every key: Text { count_to(groups.values(), key) == 0 }
+
+    invariant every number: Int, key: Text {
+      (groups.get(number) is some(group) and group.from.has(key))
+        == (from.get(key) == number and not _rest.has(key))
+    }
+
+    invariant every _, group in groups { group.to.is_empty() }
 
     groups.get_or_insert(label, empty).from.push(code)
   }
@@ -199,9 +321,19 @@ fn gather(from: Labels, to: Labels) -> List<Group> {
       count_to(groups.values(), key) == once_if(to.has(key) and not _rest.has(key))
     }
 
+    invariant every number: Int, key: Text {
+      (groups.get(number) is some(group) and group.from.has(key)) == (from.get(key) == number)
+    }
+
+    invariant every number: Int, key: Text {
+      (groups.get(number) is some(group) and group.to.has(key))
+        == (to.get(key) == number and not _rest.has(key))
+    }
+
     groups.get_or_insert(label, empty).to.push(code)
   }
 
+  prove every label, group in groups { has_label(group, label, from, to) }
   groups.values()
 }
 
@@ -210,9 +342,64 @@ pub spec fn Side.is_valid(self) -> Bool {
   is_unbroken(@route) and every code in @codes { can_follow(@route, code) }
 }
 
+// Whether these are the codes that a side's own lead to after each number of steps.
+spec fn Side.leads_through(self, reached: [Set<Text>]) -> Bool {
+  reached.size == @route.size + 1
+    and identical(reached[0], @codes)
+    and every step, fates in @route { are_targets(reached[step], fates, reached[step + 1]) }
+}
+
+spec fn are_targets(codes: Set<Text>, fates: Fates, targets: Set<Text>) -> Bool {
+  every target: Text {
+    targets.has(target) == any code: Text { codes.has(code) and links(fates, code, target) }
+  }
+}
+
 // Whether each side's route is the way back along the other's.
 pub spec fn are_opposite(from: Side, to: Side) -> Bool {
-  from.is_valid() and to.is_valid() and from.route.size == to.route.size
+  from.is_valid()
+    and to.is_valid()
+    and from.route.size == to.route.size
+    and every step in 0..from.route.size {
+      every code: Text, target: Text {
+        links(from.route[step], code, target)
+          == links(to.route[from.route.size - 1 - step], target, code)
+      }
+    }
+}
+
+pub spec fn are_related(from: Side, to: Side, code: Text, other: Text) -> Bool {
+  from.codes.has(code) and to.codes.has(other) and reaches(from.route, code, from.route.size, other)
+}
+
+// Whether a group has both or neither of any two related codes.
+pub spec fn is_closed(from: Side, to: Side, group: Group) -> Bool {
+  every code: Text, other: Text {
+    if are_related(from, to, code, other) { group.from.has(code) == group.to.has(other) }
+  }
+}
+
+// Whether a group has just the codes with this label.
+spec fn has_label(group: Group, label: Int, from: Labels, to: Labels) -> Bool {
+  (every code: Text { group.from.has(code) == (from.get(code) == label) })
+    and every code: Text { group.to.has(code) == (to.get(code) == label) }
+}
+
+spec fn is_numbering(numbers: Labels, codes: Set<Text>) -> Bool {
+  numbers.size == codes.size and every code: Text { numbers.get(code) == codes.position(code) }
+}
+
+// Whether a code has this number, or one that's been united with it.
+spec fn holds_number(labels: Labels, code: Text, number: Int, united: UnionFind) -> Bool {
+  labels.get(code) is some(held) and united.smallest_in_set(held) == united.smallest_in_set(number)
+}
+
+spec fn stays_united(before: UnionFind, after: UnionFind) -> Bool {
+  every a: Int, b: Int {
+    if before.smallest_in_set(a) == before.smallest_in_set(b) {
+      after.smallest_in_set(a) == after.smallest_in_set(b)
+    }
+  }
 }
 
 pub spec fn Coverage.has_lost(self) -> Bool { self is :lost | :lost_and_gained }

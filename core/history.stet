@@ -3,9 +3,9 @@
 part proofs/history
 
 import ./fate { Fate, Fates, continues, gains, links, loses }
-import ./groups { Group, Side, count_from, count_to, find_groups, once_if }
+import ./groups { Group, Side, are_opposite, count_from, count_to, find_groups, once_if }
 import ./revision { Refusal, Revision, accounts_for, fits }
-import ./route { can_follow, is_unbroken, loses_along }
+import ./route { can_follow, is_unbroken, loses_along, reaches }
 import ./trace { Relation, Trace, follow, is_step }
 
 // Each revision leads to the edition whose name has the same position. The first starts from an
@@ -134,12 +134,18 @@ pub fn History.comparable_groups(self, from: Str, to: Str) -> List<Group> fails 
     every group in result { @is_marked_rightly(start, end, group) }
   }
 
+  claim if succeeds and @position_of(from) is some(start) and @position_of(to) is some(end) {
+    every group in result { @keeps_together(start, end, group) }
+  }
+
   start = @position(from)
   end = @position(to)
   there = @side(start, end)
   back = @side(end, start)
   proof route_loses(self, start, end, there.route, 0)
   proof route_loses(self, end, start, back.route, 0)
+  proof route_reaches(self, start, end, there.route, there.route.size)
+  proof routes_are_opposite(self, start, end, there, back)
   find_groups(there, back)
 }
 
@@ -305,6 +311,13 @@ pub spec fn History.loses_ground(self, start: Int, code: Text, end: Int) -> Bool
     gains(@revisions[start].forward, code) or any source: Text {
       links(@revisions[start].forward, source, code) and @loses_ground(start - 1, source, end)
     }
+  }
+}
+
+// Whether a group has both or neither of any two codes that are linked.
+pub spec fn History.keeps_together(self, start: Int, end: Int, group: Group) -> Bool {
+  every code: Text, other: Text {
+    if @is_linked(start, code, end, other) { group.from.has(code) == group.to.has(other) }
   }
 }
 

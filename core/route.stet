@@ -15,6 +15,15 @@ pub spec fn is_unbroken(route: [read Fates]) -> Bool {
   }
 }
 
+// Whether a code leads to another in the first `steps` steps of a route.
+pub spec fn reaches(route: [read Fates], code: Text, steps: Int, other: Text) -> Bool {
+  if not 0 <= steps <= route.size { return false }
+  if steps == 0 { return code == other }
+  any source: Text {
+    reaches(route, code, steps - 1, source) and links(route[steps - 1], source, other)
+  }
+}
+
 // Whether a code that's `step` steps along a route leads to some ground that ends on the rest of
 // it.
 pub spec fn loses_along(route: [read Fates], step: Int, code: Text) -> Bool {

@@ -39,6 +39,30 @@ proof fn linked_is_listed(history: History, start: Int, code: Text, end: Int) {
   if start > end { linked_is_listed(history, start, code, end + 1) }
 }
 
+proof fn routes_are_opposite(history: History, start: Int, end: Int, there: Side, back: Side) {
+  require there.is_valid(), history.is_route(start, end, there.route)
+  require back.is_valid(), history.is_route(end, start, back.route)
+  claim are_opposite(there, back)
+}
+
+proof fn route_reaches(history: History, start: Int, end: Int, route: [read Fates], steps: Int) {
+  require history.is_route(start, end, route), 0 <= steps <= route.size
+
+  spec at = if start <= end { start + steps } else { start - steps }
+
+  claim every code: Text, other: Text {
+    reaches(route, code, steps, other) == history.is_linked(start, code, at, other)
+  }
+
+  claim every code: Text, other: Text {
+    if history.is_linked(start, code, at, other) {
+      history.revisions[start].backward.has(code) == history.revisions[at].backward.has(other)
+    }
+  }
+
+  if steps > 0 { route_reaches(history, start, end, route, steps - 1) }
+}
+
 proof fn route_loses(history: History, start: Int, end: Int, route: [read Fates], step: Int) {
   require history.is_route(start, end, route), 0 <= step <= route.size
   decreases route.size - step
