@@ -42,6 +42,11 @@ pub fn find_groups(from: Side, to: Side) -> List<Group> {
   }
 
   claim every group in result { is_closed(from, to, group) }
+  claim every group in result {
+    not group.is_empty() and every part: Group {
+      if is_closed(from, to, part) { not part.cuts(group) }
+    }
+  }
 
   (from_labels, to_labels) = label_codes(from, to)
   lost = uncovered_codes(from.route)
@@ -71,6 +76,10 @@ fn label_codes(from: Side, to: Side) -> (Labels, Labels) {
   claim every code: Text { result.1.has(code) == to.codes.has(code) }
   claim every code: Text, other: Text {
     if are_related(from, to, code, other) { result.0.get(code) == result.1.get(other) }
+  }
+
+  claim every part: Group {
+    if is_closed(from, to, part) { follows_labels(part, result.0, result.1) }
   }
 
   numbers = number_codes(from.codes)
@@ -108,14 +117,22 @@ fn label_sources(numbers: Labels, roots: [Size]) -> Labels {
 
 fn label_targets(codes: Set<Text>, carried: Labels, roots: [Size]) -> Labels {
   proved require every _, number in carried { 0 <= number < roots.size }
+  proved require every root in roots { root < roots.size }
   claim every code: Text { result.has(code) == codes.has(code) }
   claim every code, label in result {
-    if carried.get(code) is some(number) { label == roots[number] }
+    if carried.get(code) is some(number) { label == roots[number] } else { label >= roots.size }
+  }
+
+  claim every code, label in result {
+    every other, other_label in result {
+      if label >= roots.size and other_label == label { other == code }
+    }
   }
 
   var labels = Labels()
   for code in codes {
     invariant every key: Text { labels.has(key) == (codes.has(key) and not _rest.has(key)) }
+    invariant every _, label in labels { label < roots.size + labels.size }
 
     labels[code] = if carried.get(code) is some(number) {
       roots[number]
@@ -137,6 +154,11 @@ fn carry_along(from: Side, to: Side, numbers: Labels) -> (Labels, UnionFind) {
     }
   }
 
+  claim come_from(result.0, from, from.route.size)
+  claim every part: Group {
+    if is_closed(from, to, part) { keeps_apart(result.1, chosen_by(part, from)) }
+  }
+
   survivors = reached_codes(to)
   var united = UnionFind.new(), carried = numbers
   for step, fates in from.route {
@@ -151,6 +173,19 @@ fn carry_along(from: Side, to: Side, numbers: Labels) -> (Labels, UnionFind) {
           holds_number(carried, other, number, united)
         }
       }
+    }
+
+    invariant come_from(carried, from, step)
+    invariant every part: Group {
+      if is_closed(from, to, part) { keeps_apart(united, chosen_by(part, from)) }
+    }
+
+    prove every part: Group {
+      if is_closed(from, to, part) {
+        never_meet(carried, fates, survivors[from.route.size - 1 - step], chosen_by(part, from))
+      }
+    } by {
+      meeting_binds(from, to, survivors, part, step + 1)
     }
 
     proof survivors_lead_on(from, to, survivors, step)
@@ -175,8 +210,20 @@ fn carry(numbers: Labels, fates: Fates, survivors: Set<Text>, edit united: Union
     }
   }
 
+  claim every chosen: List<Bool> {
+    if keeps_apart(old united, chosen) and never_meet(numbers, fates, survivors, chosen) {
+      keeps_apart(united, chosen)
+    }
+  }
+
   var carried = Labels()
   for code, number in numbers {
+    invariant every chosen: List<Bool> {
+      if keeps_apart(old united, chosen) and never_meet(numbers, fates, survivors, chosen) {
+        keeps_apart(united, chosen)
+      }
+    }
+
     invariant stays_united(old united, united)
     invariant every source: Text, target: Text {
       if numbers.get(source) is some(given)
@@ -220,7 +267,21 @@ fn pass_on(
     if survivors.has(target) { holds_number(carried, target, number, united) }
   }
 
+  claim every chosen: List<Bool> {
+    if keeps_apart(old united, chosen)
+        and meets_its_own(number, targets, survivors, old carried, chosen) {
+      keeps_apart(united, chosen)
+    }
+  }
+
   for at, target in targets {
+    invariant every chosen: List<Bool> {
+      if keeps_apart(old united, chosen)
+          and meets_its_own(number, targets, survivors, old carried, chosen) {
+        keeps_apart(united, chosen)
+      }
+    }
+
     invariant stays_united(old united, united)
     invariant every key: Text {
       carried.get(key)
@@ -296,6 +357,8 @@ fn gather(from: Labels, to: Labels) -> List<Group> {
     any label: Int { has_label(group, label, from, to) }
   }
 
+  claim every group in result { not group.is_empty() }
+
   empty = Group { from: [], to: [], coverage: :same }
   var groups = Map<Int, Group>()
   for code, label in from {
@@ -342,19 +405,6 @@ pub spec fn Side.is_valid(self) -> Bool {
   is_unbroken(@route) and every code in @codes { can_follow(@route, code) }
 }
 
-// Whether these are the codes that a side's own lead to after each number of steps.
-spec fn Side.leads_through(self, reached: [Set<Text>]) -> Bool {
-  reached.size == @route.size + 1
-    and identical(reached[0], @codes)
-    and every step, fates in @route { are_targets(reached[step], fates, reached[step + 1]) }
-}
-
-spec fn are_targets(codes: Set<Text>, fates: Fates, targets: Set<Text>) -> Bool {
-  every target: Text {
-    targets.has(target) == any code: Text { codes.has(code) and links(fates, code, target) }
-  }
-}
-
 // Whether each side's route is the way back along the other's.
 pub spec fn are_opposite(from: Side, to: Side) -> Bool {
   from.is_valid()
@@ -379,25 +429,27 @@ pub spec fn is_closed(from: Side, to: Side, group: Group) -> Bool {
   }
 }
 
-// Whether a group has just the codes with this label.
-spec fn has_label(group: Group, label: Int, from: Labels, to: Labels) -> Bool {
-  (every code: Text { group.from.has(code) == (from.get(code) == label) })
-    and every code: Text { group.to.has(code) == (to.get(code) == label) }
+pub spec fn Group.is_empty(self) -> Bool { @from.is_empty() and @to.is_empty() }
+
+// Whether this has some of another group's codes, but not all.
+pub spec fn Group.cuts(self, group: Group) -> Bool {
+  has_some = (any code in group.from { @from.has(code) }) or any code in group.to { @to.has(code) }
+  has_all = (every code in group.from { @from.has(code) })
+    and every code in group.to { @to.has(code) }
+  has_some and not has_all
 }
 
-spec fn is_numbering(numbers: Labels, codes: Set<Text>) -> Bool {
-  numbers.size == codes.size and every code: Text { numbers.get(code) == codes.position(code) }
-}
-
-// Whether a code has this number, or one that's been united with it.
-spec fn holds_number(labels: Labels, code: Text, number: Int, united: UnionFind) -> Bool {
-  labels.get(code) is some(held) and united.smallest_in_set(held) == united.smallest_in_set(number)
-}
-
-spec fn stays_united(before: UnionFind, after: UnionFind) -> Bool {
-  every a: Int, b: Int {
-    if before.smallest_in_set(a) == before.smallest_in_set(b) {
-      after.smallest_in_set(a) == after.smallest_in_set(b)
+// Whether the numbers that the surviving targets hold are chosen just if this one is.
+spec fn meets_its_own(
+  number: Int,
+  targets: [Text],
+  survivors: Set<Text>,
+  carried: Labels,
+  chosen: [Bool],
+) -> Bool {
+  every target in targets {
+    if survivors.has(target) and carried.get(target) is some(held) {
+      chosen.get(held) == chosen.get(number)
     }
   }
 }

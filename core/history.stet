@@ -138,6 +138,10 @@ pub fn History.comparable_groups(self, from: Str, to: Str) -> List<Group> fails 
     every group in result { @keeps_together(start, end, group) }
   }
 
+  claim if succeeds and @position_of(from) is some(start) and @position_of(to) is some(end) {
+    every group in result { @is_smallest(start, end, group) }
+  }
+
   start = @position(from)
   end = @position(to)
   there = @side(start, end)
@@ -318,6 +322,13 @@ pub spec fn History.loses_ground(self, start: Int, code: Text, end: Int) -> Bool
 pub spec fn History.keeps_together(self, start: Int, end: Int, group: Group) -> Bool {
   every code: Text, other: Text {
     if @is_linked(start, code, end, other) { group.from.has(code) == group.to.has(other) }
+  }
+}
+
+// Whether a group has a code, and can't be divided without parting two codes that are linked.
+pub spec fn History.is_smallest(self, start: Int, end: Int, group: Group) -> Bool {
+  not group.is_empty() and every part: Group {
+    if @keeps_together(start, end, part) { not part.cuts(group) }
   }
 }
 
