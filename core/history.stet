@@ -1,6 +1,6 @@
 // The successive editions of one code list.
 
-part proofs/history
+part proofs/ground, proofs/history
 
 import ./fate { Fate, Fates, continues, gains, links, loses }
 import ./groups { Group, Side, are_opposite, count_from, count_to, find_groups, once_if }

@@ -342,3 +342,10 @@ test "the wide histories have large groups of every coverage" {
 
   expect seen.size == Coverage.all.size
 }
+
+// The proofs about ground would say nothing if the history allowed no parcels.
+test "the proofs about ground cover every parcel of the model" (drafts: Drafts) {
+  model = Model(drafts)
+  history = model.history()
+  claim every parcel in model.parcels { history.allows(parcel) }
+}
