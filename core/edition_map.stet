@@ -108,7 +108,6 @@ pub fn EditionMap.lookup<V: Owned + Copy>(self, edition: Str, code: Str) -> List
       @stored(done.edition, done.code) is none or any entry in entries { entry.as_match() == done }
     }
 
-    invariant @history.is_in_order(entries.map(entry => entry.as_match()))
     invariant every entry in entries {
       every next in at..related.size { @history.comes_before(entry.as_match(), related[next]) }
     }

@@ -93,7 +93,6 @@ fn number_codes(codes: Set<Text>) -> Labels {
 
   var numbers = Labels()
   for at in 0..codes.size {
-    invariant numbers.size == at
     invariant every code: Text {
       numbers.get(code)
         == if codes.position(code) is some(place) and place < at { some(place) } else { none }
@@ -308,15 +307,7 @@ fn reached_codes(side: Side) -> List<Set<Text>> {
   claim side.leads_through(result)
 
   var reached: List<Set<Text>> = [side.codes]
-  for step, fates in side.route {
-    invariant reached.size == step + 1
-    invariant if step < side.route.size {
-      every code in reached[step] { side.route[step].has(code) }
-    }
-
-    reached.push(targets_of(reached[step], fates))
-  }
-
+  for step, fates in side.route { reached.push(targets_of(reached[step], fates)) }
   reached
 }
 

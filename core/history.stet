@@ -3,7 +3,7 @@
 part proofs/ground, proofs/history
 
 import ./fate { Fate, Fates, continues, gains, links, loses }
-import ./groups { Group, Side, are_opposite, count_from, count_to, find_groups, once_if }
+import ./groups { Group, Side, count_from, count_to, find_groups, once_if }
 import ./revision { Refusal, Revision, accounts_for, fits }
 import ./route { can_follow, is_unbroken, loses_along, reaches }
 import ./trace { Relation, Trace, follow, is_step }
@@ -149,7 +149,6 @@ pub fn History.comparable_groups(self, from: Str, to: Str) -> List<Group> fails 
   proof route_loses(self, start, end, there.route, 0)
   proof route_loses(self, end, start, back.route, 0)
   proof route_reaches(self, start, end, there.route, there.route.size)
-  proof routes_are_opposite(self, start, end, there, back)
   find_groups(there, back)
 }
 

@@ -173,9 +173,7 @@ fn invert(forward: Fates, codes: [Text]) -> Fates fails Refusal {
         origin is :ended and fate is :merged(_)
       }
     } by {
-      prove links(forward, source, target)
       prove every other: Text { not links(origins, target, other) }
-      prove if origin is :continued(other) | :merged(other) { links(origins, target, other) }
       prove if origin is :split(others) { links(origins, target, others[0]) }
     }
 

@@ -102,11 +102,6 @@ proof fn survivors_lead_on(from: Side, to: Side, survivors: [Set<Text>], step: I
       survivors[left].has(target) and links(from.route[step], code, target)
     }
   }
-
-  prove are_targets(survivors[left], to.route[left], survivors[left + 1])
-  prove every code: Text, target: Text {
-    links(to.route[left], target, code) == links(from.route[step], code, target)
-  }
 }
 
 // Two codes that meet in a survivor are related to the same code in the end, so a closed group has

@@ -39,12 +39,6 @@ proof fn linked_is_listed(history: History, start: Int, code: Text, end: Int) {
   if start > end { linked_is_listed(history, start, code, end + 1) }
 }
 
-proof fn routes_are_opposite(history: History, start: Int, end: Int, there: Side, back: Side) {
-  require there.is_valid(), history.is_route(start, end, there.route)
-  require back.is_valid(), history.is_route(end, start, back.route)
-  claim are_opposite(there, back)
-}
-
 proof fn route_reaches(history: History, start: Int, end: Int, route: [read Fates], steps: Int) {
   require history.is_route(start, end, route), 0 <= steps <= route.size
 
