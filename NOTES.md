@@ -17,10 +17,11 @@
 2. A reused code is never confused with its earlier meaning. Codes are related by what I stated,
    and never by their spelling.
 3. A split or a merge is never reported as an exact match, in either direction.
-4. A lookup finds every stored entry that's related to my code, and no other.
+4. A lookup finds every stored entry that's related to my code, once each, and no other.
 5. Comparable groups contain each code of both editions exactly once.
 6. A group that's marked as the same covers the same ground in both editions, and no group could be
    made smaller.
+7. No call panics, whatever I pass it.
 
 ## Other rules
 - Editions form a single line. One that's been accepted can't be changed or removed.

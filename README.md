@@ -3,7 +3,8 @@ A Stet package for code lists, such as product categories or districts, whose co
 split and merged between editions. Store values under the codes of their day, look them up from any
 other edition, and find the groups of codes whose totals can still be compared.
 
-Add it with `stet add PATH/TO/THIS/FOLDER local/editions`.
+Add it with `stet add PATH/TO/THIS/FOLDER local/editions`. The first time, that takes about half a
+minute, since it proves that the package can't panic.
 
 ```stet
 import local/editions { EditionMap }
@@ -72,25 +73,45 @@ A match is `:exact` if the code was continued through every edition on the way, 
 `:gained` or `:lost_and_gained` if the group's codes lead to ground that only one of the two editions
 covers. A call that names an edition or a code that was never registered fails with `Unknown`.
 
+Matches and entries come oldest edition first, and each edition's codes are in the order they were
+listed, as they are within a group. Groups are in the order of their first `from` code, and then come
+those that have only a `to` code.
+
 Registering 11 editions of 100,000 codes, looking up each code and finding the groups takes about two
 seconds in all, and 400 MB.
 
 ## What's proved
-These hold for every call that returns or fails.
+These hold for every call that returns or fails. They rely on the claims of Stet's own libraries.
 - An edition is accepted exactly when its name is new, every earlier code has one fate, no other
   code has any, and its list and fates are consistent. It's then recorded as stated. A refused
   edition changes nothing.
-- A translation has just the codes that a chain of stated fates leads to, however they're spelled.
-  So a code that ended is related to nothing in any later edition.
+- A translation has just the codes that a chain of stated fates leads to, however they're spelled,
+  once each and in order. So a code that ended is related to nothing in any later edition.
 - A match is exact just when every fate in its chain is `:continued`, and then no other code of that
   edition matches. So a split or a merge is never exact.
-- A lookup returns the values that are stored under the related codes, and no others. Storing or
-  removing a value, or adding an edition, leaves the other values alone. The proof covers maps of
-  Int.
+- A lookup returns the values that are stored under the related codes, once each and in order, and
+  no others. A new map has no values. `put` and `remove` return the value that was under the key.
+  They leave the other values alone, and so does adding an edition.
 - The comparable groups contain each code of both editions exactly once, and nothing else.
+- Related codes share a group. No group is empty, or could be divided without parting two related
+  codes.
+- A group is marked as lost just when one of its `from` codes leads to ground that's gone on the way
+  to the other edition, and as gained just when one of its `to` codes does.
+- A group that's marked `:same` covers the same ground in both editions, and so does an exact match.
+  One that's just `:lost` has gained nothing, and one that's just `:gained` has lost nothing.
+- No call panics, short of running out of memory.
+
+Where the proofs stop:
+- They take your fates as true, and hold however the ground moved within them. Nothing can tell that
+  a split left out one of its parts. Fates don't say which ground went where, so after a merge and
+  then a split, a group may be larger than someone who knew the ground would make it.
+- The proofs about `EditionMap`, including that it doesn't panic, are for Int values. Those about
+  translations and groups don't depend on the values.
 
 ## What's only tested
-- That related codes share a group, that no group could be smaller, and that its coverage is right.
-  tests/model.tests compares these with a model of the ground itself, on generated histories.
-- The order of results, and that a translation or a lookup repeats nothing.
-- Speed, and that no call panics. Indexes and internal lookups are checked at run time.
+- The order of groups, and of the codes within one. tests/model.tests compares groups and
+  translations with a model of the ground itself, on generated histories of a few codes and of dozens.
+- Which `Refusal` or `Unknown` a call fails with, and its message.
+- That `editions()` and `codes()` list what was recorded.
+- Maps of Text values.
+- That large histories finish. test/large.stet prints its times, but sets no limit on them.
