@@ -13,12 +13,38 @@ stet add "$package" local/editions
 cat > src/main.stet <<'END'
 must not panic
 
-import local/editions { History }
+import local/editions { EditionMap, History }
 
+data Census { people: Int, towns: List<Text> }
+
+fn use_history(edit history: History, edition: Str, code: Str) {
+  history.add_edition(edition, [code], [(code, :split([code]))])
+  _ = history.editions()
+  _ = history.codes(edition)
+  _ = history.translate(edition, code, code)
+  _ = history.related(edition, code)
+  _ = history.comparable_groups(edition, code)
+}
+
+fn use_map<V: Owned + Copy>(history: History, edition: Str, code: Str, value: V) {
+  var map = EditionMap<V>.new(history)
+  map.add_edition(edition, [code])
+  map.put(edition, code, value)
+  _ = map.get(edition, code)
+  _ = map.lookup(edition, code)
+  _ = map.remove(edition, code)
+}
+
+// Makes every call, with names that the prover knows nothing about. The package's own proofs are
+// for Int values, so this tries others. Returning a failure from main prints it.
 fn main() {
+  edition = Env.get("EDITION") else ""
+  code = Env.get("CODE") else ""
   var history = History.new()
-  history.add_edition("1", ["A"])
-  Console.print("{history.comparable_groups("1", "1").size}")
+  use_history(edit history, edition, code)
+  use_map(history, edition, code, 1)
+  use_map(history, edition, code, Text("one"))
+  use_map(history, edition, code, Census { people: 1, towns: [] })
 }
 END
 
