@@ -27,6 +27,10 @@ pub data Side { codes: Set<Text>, route: List<read Fates> }
 // A number for each code, which it shares with the other codes of its group.
 type Labels = Map<Text, Int>
 
+// The numbers that the `from` codes began with, those that arrived at the `to` codes, and which of
+// them met on the way.
+type Journey { numbers: Labels, carried: Labels, united: UnionFind }
+
 pub fn find_groups(from: Side, to: Side) -> List<Group> {
   proved require are_opposite(from, to)
   claim every code: Text { count_from(result, code) == once_if(from.codes.has(code)) }
@@ -82,8 +86,7 @@ fn label_codes(from: Side, to: Side) -> (Labels, Labels) {
     if is_closed(from, to, part) { follows_labels(part, result.0, result.1) }
   }
 
-  numbers = number_codes(from.codes)
-  (carried, united) = carry_along(from, to, numbers)
+  Journey { numbers, carried, united } = carry_along(from, to)
   roots = united.labels(numbers.size)
   (label_sources(numbers, roots), label_targets(to.codes, carried, roots))
 }
@@ -143,21 +146,26 @@ fn label_targets(codes: Set<Text>, carried: Labels, roots: [Size]) -> Labels {
   labels
 }
 
-// Returns the numbers that arrive at the `to` codes, and which numbers met on the way.
-fn carry_along(from: Side, to: Side, numbers: Labels) -> (Labels, UnionFind) {
-  proved require are_opposite(from, to) and is_numbering(numbers, from.codes)
-  claim every _, number in result.0 { 0 <= number < numbers.size }
-  claim every code, number in numbers {
+// Numbers the `from` codes and carries those numbers to the `to` codes. Taking the numbers as an
+// argument would need a `proved require` on them, which fails test/importer.sh.
+fn carry_along(from: Side, to: Side) -> Journey {
+  proved require are_opposite(from, to)
+  claim is_numbering(result.numbers, from.codes)
+  claim every _, number in result.carried { 0 <= number < result.numbers.size }
+  claim every code, number in result.numbers {
     every other: Text {
-      if are_related(from, to, code, other) { holds_number(result.0, other, number, result.1) }
+      if are_related(from, to, code, other) {
+        holds_number(result.carried, other, number, result.united)
+      }
     }
   }
 
-  claim come_from(result.0, from, from.route.size)
+  claim come_from(result.carried, from, from.route.size)
   claim every part: Group {
-    if is_closed(from, to, part) { keeps_apart(result.1, chosen_by(part, from)) }
+    if is_closed(from, to, part) { keeps_apart(result.united, chosen_by(part, from)) }
   }
 
+  numbers = number_codes(from.codes)
   survivors = reached_codes(to)
   var united = UnionFind.new(), carried = numbers
   for step, fates in from.route {
@@ -191,7 +199,7 @@ fn carry_along(from: Side, to: Side, numbers: Labels) -> (Labels, UnionFind) {
     carried = carry(carried, fates, survivors[from.route.size - 1 - step], edit united)
   }
 
-  (carried, united)
+  Journey { numbers, carried, united }
 }
 
 // Passes each code's number on to its targets. Only `survivors` get one, since two codes needn't be
