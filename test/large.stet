@@ -49,6 +49,23 @@ fn hourglass(count: Size) {
   confirm(history.comparable_groups("wide", "wide again").size == 1, "one group")
 }
 
+// The codes merge into ten sectors, which have the only values. The next edition splits them again.
+fn split_after_the_values(count: Size) {
+  codes = numbered(count)
+  sectors = numbered(10)
+  var map = EditionMap<Int>.new()
+  map.add_edition("wide", codes)
+  map.add_edition("narrow", sectors, codes.map(code => (code, Fate.merged(code.last_bytes(1)))))
+  for sector in sectors { map.put("narrow", sector, 1) }
+  map.add_edition(
+    "wide again",
+    codes,
+    sectors.map(sector => (sector, Fate.split(codes.filter(code => code.ends_with(sector))))),
+  )
+
+  confirm(codes.all(code => map.lookup("wide", code).size == 1), "each code to find its sector")
+}
+
 fn long_history(count: Size) {
   var history = History.new()
   history.add_edition("0", ["A"])
@@ -60,14 +77,20 @@ fn long_history(count: Size) {
   confirm(history.comparable_groups("0", "{count - 1}").size == 1, "one group")
 }
 
+// Each shape takes a second or two, and would take minutes in quadratic time.
+const time_limit = 30s
+
 fn timed<E>(name: Str, work: fn() fails E) fails E {
   start = Clock.monotonic()
   work()
-  Console.print("{name}: {Clock.monotonic() - start}")
+  elapsed = Clock.monotonic() - start
+  Console.print("{name}: {elapsed}")
+  confirm(elapsed < time_limit, "{name} to take less than {time_limit}")
 }
 
 fn main() {
   timed("11 editions of 100,000 codes", () => shifting_borders(100_000))
   timed("a merge and a split of 500,000 codes", () => hourglass(500_000))
+  timed("100,000 lookups before a split with no values", () => split_after_the_values(100_000))
   timed("100,000 editions", () => long_history(100_000))
 }
