@@ -101,6 +101,11 @@ pub fn EditionMap.lookup<V: Owned + Copy>(self, edition: Str, code: Str) -> List
   // A value that was returned twice would be counted twice in a total.
   claim if succeeds { result.all_distinct(entry => (entry.edition, entry.code)) }
 
+  // A code may lead to very many others, so it's only followed toward an edition that has values.
+  claim before History.traces(_, start, _, end) {
+    end == start or (@values.get(end) is some(values) and not values.is_empty())
+  }
+
   var entries = List<Entry<V>>()
   related = @history.related(edition, code)
   for at, found in related {
