@@ -102,12 +102,16 @@ pub fn EditionMap.lookup<V: Owned + Copy>(self, edition: Str, code: Str) -> List
   claim if succeeds { result.all_distinct(entry => (entry.edition, entry.code)) }
 
   // A code may lead to very many others, so it's only followed toward an edition that has values.
-  claim before History.traces(_, start, _, end) {
-    end == start or (@values.get(end) is some(values) and not values.is_empty())
+  claim before History.traces(_, origin, _, end) {
+    end == origin or (@values.get(end) is some(values) and not values.is_empty())
   }
 
+  start = @history.locate(edition, code)
+  first = @values.find_where(values => not values.is_empty()) else start
+  last = @values.find_last_where(values => not values.is_empty()) else start
+  related = @history.related_between(edition, code, first, last)
+
   var entries = List<Entry<V>>()
-  related = @history.related(edition, code)
   for at, found in related {
     invariant every done in related[..at] {
       @stored(done.edition, done.code) is none or any entry in entries { entry.as_match() == done }

@@ -93,17 +93,46 @@ pub fn History.related(self, edition: Str, code: Str) -> List<Match> fails Unkno
   claim if succeeds { @is_in_order(result) }
   claim if succeeds { result.all_distinct(found => (found.edition, found.code)) }
 
+  @related_between(edition, code, 0, @revisions.size - 1)
+}
+
+// A code's translations into the editions at positions `first` to `last`, oldest first.
+internal fn History.related_between(
+  self,
+  edition: Str,
+  code: Str,
+  first: Int,
+  last: Int,
+) -> List<Match> fails Unknown {
+  require 0 <= first, last < @revisions.size
+  claim succeeds == @has_code(edition, code)
+  claim if succeeds {
+    every found in result { @has_code(found.edition, found.code) }
+  }
+
+  claim if succeeds {
+    every found: Match {
+      result.has(found)
+        == (@is_match(edition, code, found)
+          and @names.position(found.edition) is some(end)
+          and first <= end <= last)
+    }
+  }
+
+  claim if succeeds { @is_in_order(result) }
+  claim if succeeds { result.all_distinct(found => (found.edition, found.code)) }
+
   start = @locate(edition, code)
-  earlier = @traces(start, code, 0)
-  later = @traces(start, code, @revisions.size - 1)
+  earlier = @traces(start, code, min(first, start))
+  later = @traces(start, code, max(last, start))
 
   var related = List<Match>()
-  for at in 0..@revisions.size {
+  for at in first..last + 1 {
     invariant every found: Match {
       related.has(found)
         == (@is_match(edition, code, found)
           and @names.position(found.edition) is some(end)
-          and end < at)
+          and first <= end < at)
     }
 
     invariant @is_in_order(related)

@@ -144,19 +144,27 @@ test "a translation has the codes that share ground, and an exact one shares it 
   }
 }
 
-test "a lookup returns the values of the codes that share ground" (drafts: Drafts, unset: Letter) {
+test "a lookup returns the values of the codes that share ground" (
+  drafts: Drafts,
+  unset: Letter,
+  is_emptied: [Bool; 6],
+) {
   model = Model(drafts)
-  var map = EditionMap<Text>.new(model.history())
+  var map = EditionMap<Text>.new(model.history()), removed = Set<(Text, Text)>()
   for at, edition in model.editions {
     for code in edition.codes { map.put("{at}", code, "{code} of {at}") }
-    if edition.codes.has(unset.name) { map.remove("{at}", unset.name) }
+    for code in edition.codes.filter(listed => is_emptied[at] or listed == unset.name) {
+      map.remove("{at}", code)
+      removed.add(("{at}", code))
+    }
   }
 
   for start, edition in model.editions {
     for code in edition.codes {
       related =
         List.filled_by(model.editions.size, end => model.translate(start, code, end)).join([])
-      expected = related.filter(found => found.code != unset.name).map(found => Entry<Text> {
+      stored = related.filter(found => not removed.has((found.edition, found.code)))
+      expected = stored.map(found => Entry<Text> {
         edition: found.edition,
         code: found.code,
         relation: found.relation,
