@@ -45,6 +45,9 @@ pub fn History.add_edition(edit self, name: Str, codes: [Text], fates: [(Text, F
     fails Refusal {
   claim succeeds == (old self).accepts(name, codes, fates)
   claim if succeeds { @extends(old self, name, codes, fates) } else { identical(self, old self) }
+  claim if succeeds {
+    @editions() == (old self).editions() + [name] and @codes(name) == codes
+  }
 
   if @names.has(name) { fail :duplicate_edition(name) }
   revision = Revision.new(@latest_codes(), codes, fates)
@@ -57,6 +60,11 @@ pub fn History.editions(self) -> List<Text> { @names.keys() }
 
 // An edition's codes, in the order that they were listed.
 pub fn History.codes(self, edition: Str) -> List<Text> fails Unknown {
+  claim succeeds == @editions().has(edition)
+  claim if succeeds {
+    every code: Text { result.has(code) == @has_code(edition, code) }
+  }
+
   @revisions[@position(edition)].backward.keys()
 }
 
