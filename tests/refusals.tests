@@ -1,0 +1,57 @@
+// The claims say when an edition is refused. This checks that the refusal names a real mistake.
+import editions { Fate, History, Refusal }
+
+type Letter = a | b | c
+
+type Choice = continued(Letter) | split(List<Letter>) | merged(Letter) | ended
+
+const earlier: List<Text> = ["a", "b"]
+
+fn Choice.fate(self) -> Fate {
+  match self {
+    :continued(letter) => :continued(letter.name)
+    :split(letters) => :split(letters.first_items(3).map(letter => letter.name))
+    :merged(letter) => :merged(letter.name)
+    :ended => :ended
+  }
+}
+
+fn is_true(refusal: Refusal, codes: [Text], fates: [(Text, Fate)]) -> Bool {
+  sources = fates.map(((source, _)) => source)
+  targets = fates.flat_map(((_, fate)) => fate.targets())
+  match refusal {
+    :duplicate_edition(_) => false
+    :duplicate_code(code) => repeats(codes, code)
+    :unknown_source(code) => sources.has(code) and not earlier.has(code)
+    :duplicate_fate(code) => repeats(sources, code)
+    :unaccounted(missing) =>
+      not missing.is_empty() and missing == earlier.filter(code => not sources.has(code))
+    :invalid_split(code) => fates.any(((source, fate)) => source == code and is_bad_split(fate))
+    :unknown_target(code) => targets.has(code) and not codes.has(code)
+    :shared_continuation(code) =>
+      fates.any(((_, fate)) => fate == :continued(code)) and repeats(targets, code)
+  }
+}
+
+fn repeats(codes: [Text], code: Text) -> Bool { codes.count(other => other == code) > 1 }
+
+fn is_bad_split(fate: Fate) -> Bool {
+  fate is :split(parts) and (parts.is_empty() or parts.any(part => repeats(parts, part)))
+}
+
+// Most drafts give each earlier code a fate, so that the later checks are reached too.
+test "a refusal names a mistake that was made, however many there are" (
+  listed: [Letter?; 3],
+  choices: [Choice; 2],
+  extra: (Letter, Choice)?,
+  forgotten: Letter?,
+) {
+  codes: List<Text> = listed.filter_map(letter => letter?.name)
+  var fates = List.filled_by(earlier.size, at => (earlier[at], choices[at].fate()))
+  if forgotten is some(letter) { fates.retain(((source, _)) => source != letter.name) }
+  if extra is some((letter, choice)) { fates.push((letter.name, choice.fate())) }
+
+  var history = History.new()
+  history.add_edition("1", earlier)
+  history.add_edition("2", codes, fates) catch refusal { expect is_true(refusal, codes, fates) }
+}
