@@ -72,6 +72,18 @@ test "a split into one part loses ground, and a merge of one code gains it" {
   expect shown(history.comparable_groups("1", "3")) == ["A/A lost_and_gained"]
 }
 
+test "an edition in between can say that a split lost ground, or that a merge gained some" {
+  var history = History.new()
+  history.add_edition("1", ["A", "B", "C"])
+  history.add_edition(
+    "between",
+    ["A", "M"],
+    [("A", :split(["A"])), ("B", :merged("M")), ("C", :merged("M"))],
+  )
+  history.add_edition("2", ["P", "Q", "M"], [("A", :split(["P", "Q"])), ("M", :merged("M"))])
+  expect shown(history.comparable_groups("1", "2")) == ["A/P+Q lost", "B+C/M gained"]
+}
+
 test "nothing is related across an empty edition" {
   var history = History.new()
   history.add_edition("1", ["A"])
