@@ -9,7 +9,12 @@
   does overlap, if anything, and the group is marked as not the same.
 - **Can a code end in part, or grow?** The spec names only four fates. A split into one part means
   that the rest ended, and a merge that no other code joins means that the rest is new. A split into
-  several parts, or a code with several sources, is taken to be complete.
+  several parts, or a code with several sources, is taken to be complete, so its group is marked as
+  the same even if it lost or gained ground too. Saying so takes an extra edition in between. The
+  alternative is a fate that can say it directly.
+- **Should a merge that's undone leave its codes related?** If A and B merge and then split into A
+  and B again, a lookup of the new A returns the old B too, as overlapping, and all four share a
+  group. The fates don't say which ground went where. The alternative is to let me state that.
 
 ## Rules that must always hold
 1. An edition is accepted only if I've said what became of every code of the one before, once each.

@@ -82,13 +82,16 @@ listed, as they are within a group. Groups are in the order of their first `from
 those that have only a `to` code.
 
 Registering 11 editions of 100,000 codes, looking up each code and finding the groups takes about two
-seconds in all, and 400 MB.
+seconds in all, and 400 MB. A call's time grows with the editions and the related codes on its way,
+even if it returns few of them. So where thousands of codes merge and then split again, following
+each one across both changes takes quadratic time, while `comparable_groups` stays fast. A lookup
+only goes as far as the oldest and the newest edition that have values.
 
 ## What's proved
 These hold for every call that returns or fails. They rely on the claims of Stet's own libraries.
 - An edition is accepted exactly when its name is new, every earlier code has one fate, no other
-  code has any, and its list and fates are consistent. It's then recorded as stated. A refused
-  edition changes nothing.
+  code has any, and its list and fates are consistent. It's then recorded as stated, and
+  `editions()` and `codes()` list it. A refused edition changes nothing.
 - A translation has just the codes that a chain of stated fates leads to, however they're spelled,
   once each and in order. So a code that ended is related to nothing in any later edition.
 - A match is exact just when every fate in its chain is `:continued`, and then no other code of that
@@ -96,6 +99,7 @@ These hold for every call that returns or fails. They rely on the claims of Stet
 - A lookup returns the values that are stored under the related codes, once each and in order, and
   no others. A new map has no values. `put` and `remove` return the value that was under the key.
   They leave the other values alone, and so does adding an edition.
+- A lookup never follows a code past the oldest or the newest edition that has values.
 - The comparable groups contain each code of both editions exactly once, and nothing else.
 - Related codes share a group. No group is empty, or could be divided without parting two related
   codes.
@@ -103,19 +107,18 @@ These hold for every call that returns or fails. They rely on the claims of Stet
   to the other edition, and as gained just when one of its `to` codes does.
 - A group that's marked `:same` covers the same ground in both editions, and so does an exact match.
   One that's just `:lost` has gained nothing, and one that's just `:gained` has lost nothing.
-- No call panics, short of running out of memory.
+- No call panics, short of running out of memory. Your own program can say `must not panic`.
 
 Where the proofs stop:
 - They take your fates as true, and hold however the ground moved within them. Nothing can tell that
   a split left out one of its parts. Fates don't say which ground went where, so after a merge and
   then a split, a group may be larger than someone who knew the ground would make it.
-- The proofs about `EditionMap`, including that it doesn't panic, are for Int values. Those about
-  translations and groups don't depend on the values.
+- The proofs about `EditionMap` are for Int values. test/importer.sh also proves that it doesn't
+  panic with Text or a record. Those about translations and groups don't depend on the values.
 
 ## What's only tested
 - The order of groups, and of the codes within one. tests/model.tests compares groups and
   translations with a model of the ground itself, on generated histories of a few codes and of dozens.
 - Which `Refusal` or `Unknown` a call fails with, and its message.
-- That `editions()` and `codes()` list what was recorded.
-- Maps of Text values.
-- That large histories finish. test/large.stet prints its times, but sets no limit on them.
+- The answers of maps of Text values.
+- How long calls take. test/large.stet gives each of its large histories 30 seconds.
