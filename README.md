@@ -51,9 +51,10 @@ edition before. A listed code that no fate leads to is new. A code's *ground* is
 | `:merged(code)` | The ground is part of that code. If nothing else leads there, the rest is new. |
 | `:ended` | No code covers the ground any more. |
 
-A split into several parts is taken to lose no ground, and a code with several sources to gain none.
-If that isn't so, add an edition in between, and state the loss as a one-part split or the gain as a
-lone merge. Otherwise the group is marked `:same` when it isn't.
+Three changes need an edition in between: a split into several parts that also loses ground, a code
+with several sources that also gains ground, and a part of a split that also gains ground. Use it to
+state the loss as a one-part split, or the gain as a lone merge. Otherwise that loss or gain goes
+unmarked, and the group may be `:same` when it isn't.
 
 An unchanged code needs a fate too, since its spelling may have been reused. For many of them, write
 `unchanged.map(code => (code, Fate.continued(code)))`.

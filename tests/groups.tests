@@ -84,6 +84,15 @@ test "an edition in between can say that a split lost ground, or that a merge ga
   expect shown(history.comparable_groups("1", "2")) == ["A/P+Q lost", "B+C/M gained"]
 }
 
+test "an edition in between can say that a part of a split gained ground" {
+  var history = History.new()
+  history.add_edition("1", ["A"])
+  history.add_edition("between", ["P", "Q"], [("A", :split(["P", "Q"]))])
+  history.add_edition("2", ["P", "Q"], [("P", :merged("P")), ("Q", :continued("Q"))])
+  expect shown(history.comparable_groups("1", "between")) == ["A/P+Q same"]
+  expect shown(history.comparable_groups("1", "2")) == ["A/P+Q gained"]
+}
+
 test "nothing is related across an empty edition" {
   var history = History.new()
   history.add_edition("1", ["A"])
