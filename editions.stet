@@ -10,9 +10,11 @@ import ./core/fate
 import ./core/groups
 import ./core/history
 import ./core/revision
+import ./core/series
 import ./core/trace
 
 pub type Coverage = groups.Coverage
+pub type EditionCodes = series.EditionCodes
 pub type EditionMap<V: Owned> = edition_map.EditionMap<V>
 pub type Entry<V: Owned> = edition_map.Entry<V>
 pub type Fate = fate.Fate
@@ -21,4 +23,5 @@ pub type History = history.History
 pub type Match = history.Match
 pub type Relation = trace.Relation
 pub type Refusal = revision.Refusal
+pub type SeriesGroup = series.SeriesGroup
 pub type Unknown = history.Unknown

@@ -65,7 +65,7 @@ pub fn find_groups(from: Side, to: Side) -> List<Group> {
   groups
 }
 
-table coverage(has_lost: Bool, has_gained: Bool) -> Coverage {
+pub table coverage(has_lost: Bool, has_gained: Bool) -> Coverage {
   false | false => :same
   true  | false => :lost
   false | true  => :gained
@@ -320,7 +320,7 @@ fn reached_codes(side: Side) -> List<Set<Text>> {
 }
 
 // The codes at the start of a route that lead to some ground that ends along it.
-fn uncovered_codes(route: [read Fates]) -> Set<Text> {
+pub fn uncovered_codes(route: [read Fates]) -> Set<Text> {
   claim every code: Text { result.has(code) == loses_along(route, 0, code) }
 
   var uncovered = Set<Text>()

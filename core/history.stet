@@ -3,9 +3,10 @@
 part proofs/ground, proofs/history
 
 import ./fate { Fate, Fates, continues, gains, links, loses }
-import ./groups { Group, Side, count_from, count_to, find_groups, once_if }
+import ./groups { Group, Side, count_from, count_to, find_groups, once_if, uncovered_codes }
 import ./revision { Refusal, Revision, accounts_for, fits }
 import ./route { can_follow, is_unbroken, loses_along, reaches }
+import ./series { EditionCodes, SeriesGroup, Step, chain_groups }
 import ./trace { Relation, Trace, follow, is_step }
 
 // Each revision leads to the edition whose name has the same position. The first starts from an
@@ -189,9 +190,32 @@ pub fn History.comparable_groups(self, from: Str, to: Str) -> List<Group> fails 
   find_groups(there, back)
 }
 
+// Divides the codes of any editions into the smallest groups that keep related codes together. The
+// editions are taken oldest first, and once each. Groups are in the order of the oldest edition in
+// which they have a code, and then of their first code there.
+pub fn History.series(self, editions: [Text]) -> List<SeriesGroup> fails Unknown {
+  positions = @positions(editions)
+  listed = positions.map(at => EditionCodes {
+    edition: @names.key_at(at),
+    codes: @revisions[at].backward.keys(),
+  })
+
+  // A chain of fates passes through every edition on its way, so it's enough to relate neighbors.
+  var steps = List<Step>()
+  for at in 1..positions.size { steps.push(@step(positions[at - 1], positions[at])) }
+  chain_groups(listed, steps)
+}
+
 // How many editions came before this one.
 internal fn History.position(self, edition: Str) -> Int fails Unknown {
   @names.position(edition) else fail :edition(edition)
+}
+
+// The positions of these editions, oldest first and once each.
+fn History.positions(self, editions: [Text]) -> List<Int> fails Unknown {
+  var positions = Set<Int>()
+  for edition in editions { positions.add(@position(edition)) }
+  positions.keys().sorted()
 }
 
 // The position of an edition that has to have this code.
@@ -249,6 +273,16 @@ fn History.side(self, start: Int, end: Int) -> Side {
   }
 
   Side { codes: @revisions[start].codes(), route: @route(start, end) }
+}
+
+fn History.step(self, start: Int, end: Int) -> Step fails Unknown {
+  require 0 <= start < @revisions.size, 0 <= end < @revisions.size
+
+  Step {
+    groups: @comparable_groups(@names.key_at(start), @names.key_at(end)),
+    lost: uncovered_codes(@route(start, end)),
+    gained: uncovered_codes(@route(end, start)),
+  }
 }
 
 fn History.matches(self, at: Int, reached: Trace) -> List<Match> {

@@ -1,6 +1,8 @@
 // Compares the package with a model that keeps the ground itself, as parcels that each edition
 // gives to a code. It follows no links: codes are related if they share a parcel.
-import editions { Coverage, EditionMap, Entry, Fate, Group, History, Match }
+import editions {
+  Coverage, EditionCodes, EditionMap, Entry, Fate, Group, History, Match, SeriesGroup,
+}
 import random { Rng }
 
 // Every edition draws on the same few spellings, so codes are reused all the time.
@@ -356,4 +358,62 @@ test "the proofs about ground cover every parcel of the model" (drafts: Drafts) 
   model = Model(drafts)
   history = model.history()
   claim every parcel in model.parcels { history.allows(parcel) }
+}
+
+// Starts from one code's ground, and takes in all that of each code on it, until there's no more.
+fn Model.series_group_around(self, named: [Int], start: Int, code: Text) -> SeriesGroup {
+  var ground = @ground(start, [code]), known = 0
+  while ground.size > known {
+    known = ground.size
+    for at in named { ground.add_all(@ground(at, @codes_on(at, ground))) }
+  }
+
+  members = named.map(at => EditionCodes { edition: "{at}", codes: @codes_on(at, ground) })
+  steps = List.filled_by(
+    named.size - 1,
+    at => @group_of(named[at], members[at].codes, named[at + 1], members[at + 1].codes).coverage,
+  )
+  SeriesGroup { editions: members, steps }
+}
+
+fn Model.series(self, names: [Text]) -> List<SeriesGroup> {
+  named = List.filled_by(@editions.size, at => Int(at)).filter(at => names.has("{at}"))
+  var groups = List<SeriesGroup>()
+  for column, at in named {
+    for code in @editions[at].codes {
+      if not groups.any(group => group.editions[column].codes.has(code)) {
+        groups.push(@series_group_around(named, at, code))
+      }
+    }
+  }
+
+  groups
+}
+
+// Names editions in any order. Some are left out, and some are repeated.
+fn Model.random_names(self, edit rng: Rng) -> List<Text> {
+  List.filled_by(rng.below(2 * @editions.size + 1), _ => "{rng.below(@editions.size)}")
+}
+
+test "a series agrees with the model" (drafts: Drafts, seed: u64) {
+  var rng = random.new(seed)
+  for model in [Model(drafts), Model.wide(seed)] {
+    names = model.random_names(edit rng)
+    expect model.history().series(names) == model.series(names)
+  }
+}
+
+test "a series of two editions agrees with their comparable groups" (drafts: Drafts) {
+  history = Model(drafts).history()
+  for end in 1..=drafts.size {
+    for start in 0..end {
+      pairs = history.series(["{end}", "{start}"]).map(group => Group {
+        from: group.editions[0].codes,
+        to: group.editions[1].codes,
+        coverage: group.steps[0],
+      })
+
+      expect pairs == history.comparable_groups("{start}", "{end}")
+    }
+  }
 }

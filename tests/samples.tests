@@ -38,3 +38,29 @@ pub fn rejoined() -> History {
   history.add_edition("3", ["A"], [("P", :merged("A")), ("Q", :merged("A"))])
   history
 }
+
+// A splits, and one of its parts then merges with B. C is only renamed.
+pub fn districts() -> History {
+  var history = History.new()
+  history.add_edition("2001", ["A", "B", "C"])
+  history.add_edition(
+    "2011",
+    ["A1", "A2", "B", "C"],
+    [("A", :split(["A1", "A2"])), ("B", :continued("B")), ("C", :continued("C"))],
+  )
+  history.add_edition(
+    "2021",
+    ["K", "N", "M"],
+    [("A1", :continued("N")), ("A2", :merged("M")), ("B", :merged("M")), ("C", :continued("K"))],
+  )
+  history
+}
+
+// P ends and Q shrinks in edition 2. Edition 3 uses P for something new.
+pub fn reused() -> History {
+  var history = History.new()
+  history.add_edition("1", ["P", "Q"])
+  history.add_edition("2", ["Q"], [("P", :ended), ("Q", :split(["Q"]))])
+  history.add_edition("3", ["P", "Q"], [("Q", :continued("Q"))])
+  history
+}
