@@ -11,6 +11,7 @@ import ./core/groups
 import ./core/history
 import ./core/revision
 import ./core/series
+import ./core/totals
 import ./core/trace
 
 pub type Coverage = groups.Coverage
@@ -19,9 +20,12 @@ pub type EditionMap<V: Owned> = edition_map.EditionMap<V>
 pub type Entry<V: Owned> = edition_map.Entry<V>
 pub type Fate = fate.Fate
 pub type Group = groups.Group
+pub type GroupTotals = totals.GroupTotals
 pub type History = history.History
 pub type Match = history.Match
+pub type Overflow = totals.Overflow
 pub type Relation = trace.Relation
 pub type Refusal = revision.Refusal
 pub type SeriesGroup = series.SeriesGroup
+pub type Total = totals.Total
 pub type Unknown = history.Unknown

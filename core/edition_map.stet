@@ -2,6 +2,7 @@
 import ./fate { Fate }
 import ./history { History, Match, Unknown }
 import ./revision { Refusal }
+import ./totals { GroupTotals, Overflow, Total, add_up, find_changes }
 import ./trace { Relation }
 
 // There's a Map of values for each edition, so a reused code never meets its earlier value.
@@ -131,6 +132,24 @@ pub fn EditionMap.lookup<V: Owned + Copy>(self, edition: Str, code: Str) -> List
   }
 
   entries
+}
+
+// The series of these editions, with each group's totals and the changes between them. `number_of`
+// says which number to take from each value.
+pub fn EditionMap.totals(self, editions: [Text], number_of: fn(V) -> Int) -> List<GroupTotals>
+    fails Unknown | Overflow {
+  var rows = List<GroupTotals>()
+  for group in take @history.series(editions) {
+    var totals = List<Total>()
+    for members in group.editions {
+      totals.push(add_up(members, @values[@history.position(members.edition)], number_of))
+    }
+
+    changes = find_changes(group, totals)
+    rows.push(GroupTotals { group, totals, changes })
+  }
+
+  rows
 }
 
 pub spec fn EditionMap.stored(self, edition: Text, code: Text) -> V? {

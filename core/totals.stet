@@ -1,0 +1,65 @@
+// Adds up the values of a series' groups, and compares the totals that cover the same ground.
+import ./series { EditionCodes, SeriesGroup }
+
+// What a group's codes add up to in one edition.
+pub type Total =
+  // Each of them has a value. If there are no codes, the sum is 0.
+  | sum(Int)
+  // There's no total, since these codes have no value.
+  | missing(List<Text>)
+
+// A group of a series, with its figures.
+pub data GroupTotals {
+  group: SeriesGroup,
+  // One for each of the group's editions.
+  totals: List<Total>,
+  // One for each of its steps: the later total less the earlier. It's none unless the step is
+  // `:same` and both totals exist.
+  changes: List<Int?>,
+}
+
+// A figure that won't fit in an Int, with its edition and the group's first code there. A change's
+// edition is the later one.
+pub type Overflow = total(edition: Text, code: Text) | change(edition: Text, code: Text)
+
+pub Overflow is Shown {
+  fn text(self) -> Text {
+    match self {
+      :total(edition, code) =>
+        "the total of code {code}'s group in edition {edition} won't fit in an Int"
+      :change(edition, code) =>
+        "the change of code {code}'s group in edition {edition} won't fit in an Int"
+    }
+  }
+}
+
+// Adds up a number from the value of each of these codes. `values` are those of their edition.
+pub fn add_up<V: Owned>(
+  members: EditionCodes,
+  values: Map<Text, V>,
+  number_of: fn(V) -> Int,
+) -> Total fails Overflow {
+  // No list of Ints can overflow an i128, so the order of the values doesn't matter.
+  var sum: i128 = 0, missing = List<Text>()
+  for code in members.codes {
+    if values.get(code) is some(value) { sum += number_of(value) } else { missing.push(code) }
+  }
+
+  if not missing.is_empty() { return :missing(missing) }
+  :sum(Int.of(sum) else fail :total(members.edition, members.codes[0]))
+}
+
+// The change over each of a group's steps, given its total in each edition.
+pub fn find_changes(group: SeriesGroup, totals: [Total]) -> List<Int?> fails Overflow {
+  var changes = List<Int?>()
+  for at, step in group.steps {
+    if step is :same and totals[at] is :sum(before) and totals[at + 1] is :sum(after) {
+      later = group.editions[at + 1]
+      changes.push(after.checked_sub(before) else fail :change(later.edition, later.codes[0]))
+    } else {
+      changes.push(none)
+    }
+  }
+
+  changes
+}
