@@ -1,7 +1,8 @@
 // Compares the package with a model that keeps the ground itself, as parcels that each edition
 // gives to a code. It follows no links: codes are related if they share a parcel.
 import editions {
-  Coverage, EditionCodes, EditionMap, Entry, Fate, Group, History, Match, SeriesGroup,
+  Coverage, EditionCodes, EditionMap, Entry, Fate, Group, GroupTotals, History, Match, Overflow,
+  SeriesGroup, Total,
 }
 import random { Rng }
 
@@ -416,4 +417,75 @@ test "a series of two editions agrees with their comparable groups" (drafts: Dra
       expect pairs == history.comparable_groups("{start}", "{end}")
     }
   }
+}
+
+type Values = Map<(Text, Text), Int>
+
+// Leaves some codes without a value, and gives some others one at the very edge of an Int.
+fn Model.random_values(self, edit rng: Rng) -> Values {
+  (unset, extreme) = (rng.float() / 4.0, rng.float() / 4.0)
+  var values = Values()
+  for at, edition in @editions {
+    for code in edition.codes {
+      if rng.chance(unset) { continue }
+      edge = if rng.chance(0.5) { Int.max_value() } else { Int.min_value() }
+      values[("{at}", code)] = if rng.chance(extreme) { edge } else { rng.between(-3, 4) }
+    }
+  }
+
+  values
+}
+
+// Works out a group's figures, or else lists those that won't fit.
+fn figures(group: SeriesGroup, values: Values, edit overflows: List<Overflow>) -> GroupTotals? {
+  missing = group.editions.map(
+    members => members.codes.filter(code => not values.has((members.edition, code)))
+  )
+  var totals = List<Total>(), changes = List<Int?>(), before: i128 = 0
+  for at, members in group.editions {
+    var sum: i128 = 0
+    for value in members.codes.filter_map(code => values.get((members.edition, code))) {
+      sum += value
+    }
+
+    if not missing[at].is_empty() {
+      totals.push(:missing(missing[at]))
+    } else if Int.of(sum) is some(total) {
+      totals.push(:sum(total))
+    } else {
+      overflows.push(:total(members.edition, members.codes[0]))
+    }
+
+    if at > 0 {
+      is_due = group.steps[at - 1] is :same and (missing[at - 1] + missing[at]).is_empty()
+      change = if is_due { Int.of(sum - before) } else { none }
+      if is_due and change is none { overflows.push(:change(members.edition, members.codes[0])) }
+      changes.push(change)
+    }
+
+    before = sum
+  }
+
+  if overflows.is_empty() { GroupTotals { group, totals, changes } } else { none }
+}
+
+test "totals agree with the model, or fail with a figure that won't fit" (
+  drafts: Drafts,
+  seed: u64,
+) {
+  model = Model(drafts)
+  var rng = random.new(seed), map = EditionMap<Int>.new(model.history())
+  names = model.random_names(edit rng)
+  values = model.random_values(edit rng)
+  for (edition, code), value in values { map.put(edition, code, value) }
+
+  var overflows = List<Overflow>()
+  expected = model.series(names).filter_map(group => figures(group, values, edit overflows))
+  rows = map.totals(names, value => value) catch Overflow(overflow) {
+    expect overflows.has(overflow)
+    return
+  }
+
+  expect overflows == []
+  expect rows == expected
 }
