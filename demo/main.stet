@@ -1,5 +1,6 @@
-// Compares two censuses of a town whose districts were redrawn between them.
-import editions { EditionMap }
+// Compares three censuses of a town whose districts were redrawn between them.
+import editions { EditionMap, GroupTotals }
+import unicode
 
 fn censuses() -> EditionMap<Int> {
   var people = EditionMap<Int>.new()
@@ -33,6 +34,25 @@ fn censuses() -> EditionMap<Int> {
   people
 }
 
+// Vale joins Center, which ties their two groups together. Nobody counted Docks.
+fn add_third_census(edit people: EditionMap<Int>) {
+  people.add_edition(
+    "2031",
+    ["Docks", "Hill", "Center", "Island"],
+    [
+      ("Docks", :continued("Docks")),
+      ("Hill", :continued("Hill")),
+      ("Vale", :merged("Center")),
+      ("Center", :merged("Center")),
+      ("Island", :continued("Island")),
+    ],
+  )
+
+  people.put("2031", "Hill", 2100)
+  people.put("2031", "Center", 2800)
+  people.put("2031", "Island", 650)
+}
+
 // Lists some districts with their total, or returns none if one of them wasn't counted.
 fn summary(people: EditionMap<Int>, edition: Str, districts: [Text]) -> Text? {
   var total = 0
@@ -40,8 +60,36 @@ fn summary(people: EditionMap<Int>, edition: Str, districts: [Text]) -> Text? {
   "{districts.join(" + ")} ({total})"
 }
 
+// The table's line for a group in one census, and its step from the census before.
+fn table_line(row: GroupTotals, at: Int) -> List<Text> {
+  members = row.group.editions[at]
+  districts: Text = if members.codes.is_empty() { "none" } else { members.codes.join(" + ") }
+  total = match row.totals[at] {
+    :sum(sum) => "{sum}"
+    :missing(codes) => "no count for {codes.join(", ")}"
+  }
+
+  var cells: List<Text> = [members.edition, districts, total]
+  if at > 0 {
+    cells.push(row.group.steps[at - 1].name)
+    if row.changes[at - 1] is some(change) { cells.push("{change}") }
+  }
+
+  cells
+}
+
+fn print_table(people: EditionMap<Int>) {
+  var lines: List<List<Text>> = [["Census", "Districts", "People", "Ground", "Change"]]
+  for row in people.totals(people.history.editions(), count => count) {
+    lines.push([])
+    for at in 0..row.totals.size { lines.push(table_line(row, at)) }
+  }
+
+  Console.print(unicode.format_table(lines, []).trim_end())
+}
+
 fn main() {
-  people = censuses()
+  var people = censuses()
   for district in ["Docks", "Hill", "Island"] {
     Console.print("Records for {district}, as drawn in 2021:")
     for entry in people.lookup("2021", district) {
@@ -60,4 +108,8 @@ fn main() {
       :lost | :gained | :lost_and_gained => "  {before} only overlaps {after}"
     })
   }
+
+  add_third_census(edit people)
+  Console.print("With a third census:")
+  print_table(people)
 }

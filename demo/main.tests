@@ -19,6 +19,24 @@ test "the demo compares the censuses, and keeps the two Islands apart" {
       East + West (1500) became Center (1450)
       Island (90) is gone
       Island (400) is new
+    With a third census:
+    Census  Districts             People              Ground  Change
+
+    2011    Harbor                1200
+    2021    Docks                 1350                same    150
+    2031    Docks                 no count for Docks  same
+
+    2011    North + East + West   4500
+    2021    Hill + Vale + Center  4950                same    450
+    2031    Hill + Center         4900                same    -50
+
+    2011    Island                90
+    2021    none                  0                   lost
+    2031    none                  0                   same    0
+
+    2011    none                  0
+    2021    Island                400                 gained
+    2031    Island                650                 same    250
 
     """
 }
