@@ -75,6 +75,64 @@ fn long_history(count: Size) {
 
   confirm(history.related("0", "A").size == count, "a match in every edition")
   confirm(history.comparable_groups("0", "{count - 1}").size == 1, "one group")
+  confirm_totals(history, history.editions(), 1)
+}
+
+// Gives every code a value of 1, so that each edition's totals should add up to its size.
+fn confirm_totals(history: History, names: [Text], group_count: Int) {
+  var map = EditionMap<Int>.new(history)
+  for name in names {
+    for code in history.codes(name) { map.put(name, code, 1) }
+  }
+
+  rows = map.totals(names, value => value)
+  confirm(rows.size == group_count, "{group_count} groups in the series")
+  for at, name in names {
+    whole =
+      rows.sum(row => if row.totals[at] is :sum(sum) { sum } else { panic("a value is missing") })
+    confirm(whole == history.codes(name).size, "the totals of {name} to count each code once")
+  }
+}
+
+// Eleven editions of the same codes, with a fate for each position and edition.
+fn eleven_editions(codes: [Text], fate_of: fn(Int, Int) -> Fate) -> History {
+  var history = History.new()
+  history.add_edition("0", codes)
+  for edition in 1..=10 {
+    fates = List.filled_by(codes.size, at => (codes[at], fate_of(at, edition)))
+    history.add_edition("{edition}", codes, fates)
+  }
+
+  history
+}
+
+fn totals_of_one_group(count: Size) {
+  codes = numbered(count)
+  history = eleven_editions(codes, (at, edition) => shifted(codes, at, edition))
+  confirm_totals(history, history.editions(), 1)
+}
+
+fn totals_of_many_groups(count: Size) {
+  codes = numbered(count)
+  history = eleven_editions(codes, (at, _) => Fate.continued(codes[at]))
+  confirm_totals(history, history.editions(), count)
+}
+
+// Between each of eleven wide editions and the next, the codes merge into ten and split again.
+fn totals_through_sectors(count: Size) {
+  codes = numbered(count)
+  sectors = numbered(10)
+  merges = codes.map(code => (code, Fate.merged(code.last_bytes(1))))
+  splits = sectors.map(sector => (sector, Fate.split(codes.filter(code => code.ends_with(sector)))))
+  var history = History.new()
+  history.add_edition("0", codes)
+  for edition in 1..=10 {
+    history.add_edition("sectors {edition}", sectors, merges)
+    history.add_edition("{edition}", codes, splits)
+  }
+
+  confirm_totals(history, numbered(11), 10)
+  confirm_totals(history, history.editions(), 10)
 }
 
 // Each shape takes a second or two, and would take minutes in quadratic time.
@@ -92,5 +150,8 @@ fn main() {
   timed("11 editions of 100,000 codes", () => shifting_borders(100_000))
   timed("a merge and a split of 500,000 codes", () => hourglass(500_000))
   timed("100,000 lookups before a split with no values", () => split_after_the_values(100_000))
+  timed("totals of 11 editions in one group", () => totals_of_one_group(100_000))
+  timed("totals of 11 editions in 100,000 groups", () => totals_of_many_groups(100_000))
+  timed("totals of 11 editions, through ten sectors", () => totals_through_sectors(100_000))
   timed("100,000 editions", () => long_history(100_000))
 }
