@@ -1,12 +1,16 @@
 // The successive editions of one code list.
 
-part proofs/ground, proofs/history
+part proofs/ground, proofs/history, proofs/links
 
 import ./fate { Fate, Fates, continues, gains, links, loses }
 import ./groups { Group, Side, count_from, count_to, find_groups, once_if, uncovered_codes }
+import ./partition { Place }
 import ./revision { Refusal, Revision, accounts_for, fits }
 import ./route { can_follow, is_unbroken, loses_along, reaches }
-import ./series { EditionCodes, SeriesGroup, Step, chain_groups }
+import ./series {
+  EditionCodes, SeriesGroup, Step, are_tied, chain_groups, codes_at, count_in, keeps_ties,
+  keeps_whole, lists,
+}
 import ./trace { Relation, Trace, follow, is_step }
 
 // Each revision leads to the edition whose name has the same position. The first starts from an
@@ -194,16 +198,50 @@ pub fn History.comparable_groups(self, from: Str, to: Str) -> List<Group> fails 
 // editions are taken oldest first, and once each. Groups are in the order of the oldest edition in
 // which they have a code, and then of their first code there.
 pub fn History.series(self, editions: [Text]) -> List<SeriesGroup> fails Unknown {
+  claim succeeds == every edition in editions { @names.has(edition) }
+  claim if succeeds and @positions(editions) returns named {
+    every group in result { @spans(named, group) and @has_right_steps(named, group) }
+  }
+
+  claim if succeeds and @positions(editions) returns named {
+    every at, position in named {
+      every code: Text {
+        count_in(result, at, code) == once_if(@revisions[position].backward.has(code))
+      }
+    }
+  }
+
+  claim if succeeds and @positions(editions) returns named {
+    every group in result {
+      @keeps_series_together(named, group) and @is_smallest_in_series(named, group)
+    }
+  }
+
   positions = @positions(editions)
-  listed = positions.map(at => EditionCodes {
-    edition: @names.key_at(at),
-    codes: @revisions[at].backward.keys(),
-  })
+  listed = @listed(positions)
 
   // A chain of fates passes through every edition on its way, so it's enough to relate neighbors.
-  var steps = List<Step>()
-  for at in 1..positions.size { steps.push(@step(positions[at - 1], positions[at])) }
-  chain_groups(listed, steps)
+  steps = @steps(positions)
+  groups = chain_groups(listed, steps)
+  prove every group in groups {
+    @spans(positions, group) and @has_right_steps(positions, group)
+  } by {
+    steps_are_right(self, positions, listed, steps, group)
+  }
+
+  prove every group in groups { @keeps_series_together(positions, group) } by {
+    links_stay_together(self, positions, listed, steps, group)
+  }
+
+  prove every part: List<Place> {
+    if @keeps_links(positions, part) { keeps_ties(steps, part) }
+  } by {
+    prove every at, step in steps { keeps_whole(part, step.groups, at) } by {
+      links_keep_groups_whole(self, positions, step, at, part)
+    }
+  }
+
+  groups
 }
 
 // How many editions came before this one.
@@ -213,8 +251,22 @@ internal fn History.position(self, edition: Str) -> Int fails Unknown {
 
 // The positions of these editions, oldest first and once each.
 fn History.positions(self, editions: [Text]) -> List<Int> fails Unknown {
+  claim succeeds == every edition in editions { @names.has(edition) }
+  claim if succeeds { @are_in_order(result) }
+  claim if succeeds {
+    every at in 0..@names.size { result.has(at) == editions.has(@names.key_at(at)) }
+  }
+
   var positions = Set<Int>()
-  for edition in editions { positions.add(@position(edition)) }
+  for next, edition in editions {
+    invariant every done in editions[..next] { @names.has(done) }
+    invariant every at: Int {
+      positions.has(at) == (0 <= at < @names.size and editions[..next].has(@names.key_at(at)))
+    }
+
+    positions.add(@position(edition))
+  }
+
   positions.keys().sorted()
 }
 
@@ -275,13 +327,39 @@ fn History.side(self, start: Int, end: Int) -> Side {
   Side { codes: @revisions[start].codes(), route: @route(start, end) }
 }
 
+// All the codes of the editions at these positions.
+fn History.listed(self, positions: [Int]) -> List<EditionCodes> {
+  proved require every at in positions { 0 <= at < @revisions.size }
+  claim @are_listed(positions, result)
+
+  positions.map(at => EditionCodes {
+    edition: @names.key_at(at),
+    codes: @revisions[at].backward.keys(),
+  })
+}
+
+// The steps from each of the editions at these positions to the next.
+fn History.steps(self, positions: [Int]) -> List<Step> fails Unknown {
+  proved require every at in positions { 0 <= at < @revisions.size }
+  claim succeeds and @are_steps(positions, result)
+
+  var steps = List<Step>()
+  for at in 1..positions.size { steps.push(@step(positions[at - 1], positions[at])) }
+  steps
+}
+
 fn History.step(self, start: Int, end: Int) -> Step fails Unknown {
   require 0 <= start < @revisions.size, 0 <= end < @revisions.size
+  claim succeeds and @is_step_between(start, end, result)
 
+  there = @route(start, end)
+  back = @route(end, start)
+  proof route_loses(self, start, end, there, 0)
+  proof route_loses(self, end, start, back, 0)
   Step {
     groups: @comparable_groups(@names.key_at(start), @names.key_at(end)),
-    lost: uncovered_codes(@route(start, end)),
-    gained: uncovered_codes(@route(end, start)),
+    lost: uncovered_codes(there),
+    gained: uncovered_codes(back),
   }
 }
 
@@ -405,6 +483,58 @@ pub spec fn History.is_smallest(self, start: Int, end: Int, group: Group) -> Boo
 pub spec fn History.is_marked_rightly(self, start: Int, end: Int, group: Group) -> Bool {
   group.coverage.has_lost() == (any code in group.from { @loses_ground(start, code, end) })
     and group.coverage.has_gained() == any code in group.to { @loses_ground(end, code, start) }
+}
+
+// Whether these are positions of editions, oldest first and once each. The definitions below call
+// those of a series `named`.
+spec fn History.are_in_order(self, positions: [Int]) -> Bool {
+  every at, position in positions {
+    0 <= position < @revisions.size and every before in 0..at { positions[before] < position }
+  }
+}
+
+// Whether a group has just the named editions, only codes that they list, and a step between each
+// and the next.
+spec fn History.spans(self, named: [Int], group: SeriesGroup) -> Bool {
+  group.editions.size == named.size
+    and group.steps.size == named.size - 1
+    and every at, members in group.editions {
+      @position_of(members.edition) == named[at]
+        and every code in members.codes { @has_code(members.edition, code) }
+    }
+}
+
+// Whether each step is marked by the same rule as a comparable group.
+spec fn History.has_right_steps(self, named: [Int], group: SeriesGroup) -> Bool {
+  every at in 0..named.size - 1 {
+    group.across(at) is some(pair) and @is_marked_rightly(named[at], named[at + 1], pair)
+  }
+}
+
+// Whether a chain of fates leads from a code of one named edition to a code of any later one.
+spec fn History.are_linked(self, named: [Int], first: Place, second: Place) -> Bool {
+  0 <= first.at < second.at < named.size
+    and @is_linked(named[first.at], first.code, named[second.at], second.code)
+}
+
+spec fn History.keeps_series_together(self, named: [Int], group: SeriesGroup) -> Bool {
+  every first: Place, second: Place {
+    if @are_linked(named, first, second) { group.has(first) == group.has(second) }
+  }
+}
+
+// Whether `part` has both or neither of any two codes that are linked.
+spec fn History.keeps_links(self, named: [Int], part: [Place]) -> Bool {
+  every first: Place, second: Place {
+    if @are_linked(named, first, second) { part.has(first) == part.has(second) }
+  }
+}
+
+// Whether a group has a code, and can't be divided without parting two codes that are linked.
+spec fn History.is_smallest_in_series(self, named: [Int], group: SeriesGroup) -> Bool {
+  (any place: Place { group.has(place) }) and every part: List<Place> {
+    if @keeps_links(named, part) { not group.is_cut_by(part) }
+  }
 }
 
 spec fn History.is_route(self, start: Int, end: Int, route: [read Fates]) -> Bool {

@@ -1,6 +1,6 @@
 // Chains the comparable groups of each edition and the next into groups for a whole series.
-import ./groups { Coverage, Group, coverage }
-import ./partition { Partition, Place }
+import ./groups { Coverage, Group, coverage, once_if }
+import ./partition { Partition, Place, cuts }
 
 // Some codes of an edition, in the order that they were listed.
 pub data EditionCodes { edition: Text, codes: List<Text> }
@@ -20,49 +20,203 @@ pub data Step { groups: List<Group>, lost: Set<Text>, gained: Set<Text> }
 // Divides the editions' codes into the smallest groups that part none of the steps' groups.
 pub fn chain_groups(editions: [EditionCodes], steps: [Step]) -> List<SeriesGroup> {
   require steps.size == max(editions.size - 1, 0)
-
-  var partition = unite_steps(steps)
-  var groups = List<SeriesGroup>()
-  for members in take gather(editions, edit partition) {
-    marks = mark_steps(members, steps)
-    groups.push(SeriesGroup { editions: members, steps: marks })
+  claim every group in result {
+    group.is_drawn_from(editions) and group.steps.size == steps.size
   }
 
+  claim every at, listed in editions {
+    every code: Text { count_in(result, at, code) == listed.codes.count_of(code) }
+  }
+
+  claim every group in result {
+    every at, step in steps { group.is_marked_by(at, step) }
+  }
+
+  claim every group in result { group.follows_ties(editions, steps) }
+
+  claim every group in result {
+    any place: Place { group.has(place) }
+  }
+
+  claim every group in result {
+    every part: List<Place> {
+      if keeps_ties(steps, part) { not group.is_cut_by(part) }
+    }
+  }
+
+  var groups = gather(editions, unite_steps(steps))
+  for edit group in groups { group.steps = mark_steps(group.editions, steps) }
   groups
 }
 
 fn unite_steps(steps: [Step]) -> Partition {
+  claim every first: Place, second: Place {
+    if are_tied(steps, first, second) { result.leader(first) == result.leader(second) }
+  }
+
+  claim every part: List<Place> {
+    if keeps_ties(steps, part) { result.respects(part) }
+  }
+
   var partition = Partition.new()
   for at, step in steps {
-    for group in step.groups { partition.unite_all(places_of(group, at)) }
+    invariant every done in 0..at {
+      every group in steps[done].groups { is_united(partition, group, done) }
+    }
+
+    invariant every part: List<Place> {
+      if keeps_ties(steps, part) { partition.respects(part) }
+    }
+
+    unite_groups(edit partition, step.groups, at)
   }
 
   partition
 }
 
+fn unite_groups(edit partition: Partition, groups: [Group], at: Size) {
+  claim every group in groups { is_united(partition, group, at) }
+  claim partition.keeps_united(old partition)
+  claim every part: List<Place> {
+    if (old partition).respects(part) and keeps_whole(part, groups, at) { partition.respects(part) }
+  }
+
+  for next, group in groups {
+    invariant every done in groups[..next] { is_united(partition, done, at) }
+    invariant partition.keeps_united(old partition)
+    invariant every part: List<Place> {
+      if (old partition).respects(part) and keeps_whole(part, groups, at) {
+        partition.respects(part)
+      }
+    }
+
+    partition.unite_all(places_of(group, at))
+  }
+}
+
 fn places_of(group: Group, at: Size) -> List<Place> {
+  claim every place: Place { result.has(place) == is_in(place, group, at) }
+
   group.from.map(code => Place { at, code }) + group.to.map(code => Place { at: at + 1, code })
 }
 
-// Lists each set's codes in every edition. The sets are in the order that they're first met.
-fn gather(editions: [EditionCodes], edit partition: Partition) -> List<List<EditionCodes>> {
-  var rows = Map<Place, Int>(), groups = List<List<EditionCodes>>()
-  for at, listed in editions {
-    for code in listed.codes {
-      row = rows.get_or_insert(partition.find_leader(Place { at, code }), groups.size)
-      if row == groups.size {
-        groups.push(editions.map(other => EditionCodes { edition: other.edition, codes: [] }))
-      }
+// Makes a group of each set's codes, in the order that they're first met, and leaves its steps for
+// the caller to mark.
+fn gather(editions: [EditionCodes], take partition: Partition) -> List<SeriesGroup> {
+  claim every group in result { group.is_drawn_from(editions) }
+  claim every at, listed in editions {
+    every code: Text { count_in(result, at, code) == listed.codes.count_of(code) }
+  }
 
-      groups[row][at].codes.push(code)
+  claim every group in result {
+    any place: Place { group.has(place) }
+  }
+
+  claim every group in result {
+    every first: Place, second: Place {
+      if group.has(first) {
+        group.has(second)
+          == (lists(editions, second)
+            and (old partition).leader(first) == (old partition).leader(second))
+      }
     }
   }
 
-  groups
+  var rows = Rows { leaders: Set(), groups: [] }
+  for at, listed in editions {
+    invariant every place: Place { partition.leader(place) == (old partition).leader(place) }
+    invariant rows.is_valid(editions)
+    invariant rows.has_gathered(editions, old partition, at, 0)
+    invariant every place: Place {
+      count_in(rows.groups, place.at, place.code) == count_done(editions, at, 0, place)
+    }
+
+    for next, code in listed.codes {
+      invariant every place: Place { partition.leader(place) == (old partition).leader(place) }
+      invariant rows.is_valid(editions)
+      invariant rows.has_gathered(editions, old partition, at, next)
+      invariant every place: Place {
+        count_in(rows.groups, place.at, place.code) == count_done(editions, at, next, place)
+      }
+
+      place = Place { at, code }
+      rows.add(editions, partition.find_leader(place), place)
+    }
+  }
+
+  prove every at, listed in editions {
+    every code: Text {
+      count_done(editions, editions.size, 0, Place { at, code }) == listed.codes.count_of(code)
+        and count_in(rows.groups, at, code) == listed.codes.count_of(code)
+    }
+  }
+
+  rows.groups
+}
+
+// The groups so far, each at the position of its set's leader.
+type Rows { leaders: Set<Place>, groups: List<SeriesGroup> }
+
+fn Rows.add(edit self, editions: [EditionCodes], leader: Place, place: Place) {
+  proved require @is_valid(editions)
+  require 0 <= place.at < editions.size
+  claim @is_valid(editions)
+  claim every key: Place, other: Place {
+    @has(key, other) == ((old self).has(key, other) or (key == leader and other == place))
+  }
+
+  claim every at: Int, code: Text {
+    count_in(@groups, at, code)
+      == count_in(old @groups, at, code) + once_if(at == place.at and code == place.code)
+  }
+
+  row = @leaders.position(leader) else @groups.size
+  if row == @groups.size {
+    @leaders.add(leader)
+    blank = editions.map(listed => EditionCodes { edition: listed.edition, codes: [] })
+    @groups.push(SeriesGroup { editions: blank, steps: [] })
+  }
+
+  @groups[row].editions[place.at].codes.push(place.code)
+}
+
+spec fn Rows.is_valid(self, editions: [EditionCodes]) -> Bool {
+  @leaders.size == @groups.size and every group in @groups {
+    group.has_names_of(editions) and any place: Place { group.has(place) }
+  }
+}
+
+spec fn Rows.has(self, leader: Place, place: Place) -> Bool {
+  @leaders.position(leader) is some(row) and row < @groups.size and @groups[row].has(place)
+}
+
+spec fn Rows.has_gathered(
+  self,
+  editions: [EditionCodes],
+  partition: Partition,
+  at: Int,
+  next: Int,
+) -> Bool {
+  every leader: Place, place: Place {
+    @has(leader, place)
+      == (count_done(editions, at, next, place) > 0 and partition.leader(place) == leader)
+  }
+}
+
+// How many times a place is listed before position `next` of the edition `at`.
+spec fn count_done(editions: [EditionCodes], at: Int, next: Int, place: Place) -> Int {
+  codes = codes_at(editions, place.at)
+  if place.at < at { return codes.count_of(place.code) }
+  if place.at == at and 0 <= next <= codes.size { codes[..next].count_of(place.code) } else { 0 }
 }
 
 fn mark_steps(members: [EditionCodes], steps: [Step]) -> List<Coverage> {
   require steps.size == max(members.size - 1, 0)
+  claim result.size == steps.size
+  claim every at, step in steps {
+    result[at].has_lost() == (any code in members[at].codes { step.lost.has(code) })
+      and result[at].has_gained() == any code in members[at + 1].codes { step.gained.has(code) }
+  }
 
   List.filled_by(
     steps.size,
@@ -71,4 +225,94 @@ fn mark_steps(members: [EditionCodes], steps: [Step]) -> List<Coverage> {
       members[at + 1].codes.any(code => steps[at].gained.has(code)),
     ),
   )
+}
+
+pub spec fn codes_at(editions: [EditionCodes], at: Int) -> [Text] {
+  if 0 <= at < editions.size { editions[at].codes } else { [] }
+}
+
+pub spec fn lists(editions: [EditionCodes], place: Place) -> Bool {
+  0 <= place.at < editions.size and editions[place.at].codes.has(place.code)
+}
+
+internal spec fn SeriesGroup.has(self, place: Place) -> Bool { lists(@editions, place) }
+
+// A group's codes on each side of a step, with that step's mark.
+internal spec fn SeriesGroup.across(self, at: Int) -> Group? {
+  if not (0 <= at < @steps.size and at + 1 < @editions.size) { return none }
+  Group { from: @editions[at].codes, to: @editions[at + 1].codes, coverage: @steps[at] }
+}
+
+// Whether `part` has some of a group's codes, but not all.
+internal spec fn SeriesGroup.is_cut_by(self, part: [Place]) -> Bool {
+  any first: Place, second: Place {
+    @has(first) and @has(second) and part.has(first) != part.has(second)
+  }
+}
+
+// How many times a code of the edition `at` appears in the groups.
+pub spec fn count_in(groups: [SeriesGroup], at: Int, code: Text) -> Int {
+  groups.sum(group => codes_at(group.editions, at).count_of(code))
+}
+
+internal spec fn SeriesGroup.has_names_of(self, editions: [EditionCodes]) -> Bool {
+  @editions.size == editions.size
+    and every at, listed in editions { @editions[at].edition == listed.edition }
+}
+
+// Whether a group has just these editions, and only codes that they list.
+internal spec fn SeriesGroup.is_drawn_from(self, editions: [EditionCodes]) -> Bool {
+  @has_names_of(editions) and every place: Place {
+    if @has(place) { lists(editions, place) }
+  }
+}
+
+internal spec fn SeriesGroup.is_marked_by(self, at: Int, step: Step) -> Bool {
+  mark = @steps.get(at) else return false
+  mark.has_lost() == (any code in codes_at(@editions, at) { step.lost.has(code) })
+    and mark.has_gained() == any code in codes_at(@editions, at + 1) { step.gained.has(code) }
+}
+
+// Whether a place is in a comparable group of the step from the edition `at`.
+pub spec fn is_in(place: Place, group: Group, at: Int) -> Bool {
+  (place.at == at and group.from.has(place.code))
+    or (place.at == at + 1 and group.to.has(place.code))
+}
+
+// Whether two places share a comparable group of some step.
+pub spec fn are_tied(steps: [Step], first: Place, second: Place) -> Bool {
+  any at, step in steps {
+    any group in step.groups { is_in(first, group, at) and is_in(second, group, at) }
+  }
+}
+
+// Whether a group has both or neither of any two listed codes that are tied.
+internal spec fn SeriesGroup.follows_ties(self, editions: [EditionCodes], steps: [Step]) -> Bool {
+  every first: Place, second: Place {
+    if are_tied(steps, first, second) and lists(editions, first) and lists(editions, second) {
+      @has(first) == @has(second)
+    }
+  }
+}
+
+pub spec fn keeps_ties(steps: [Step], part: [Place]) -> Bool {
+  every at, step in steps { keeps_whole(part, step.groups, at) }
+}
+
+pub spec fn keeps_whole(part: [Place], groups: [Group], at: Int) -> Bool {
+  every group in groups {
+    every first: Place, second: Place {
+      if is_in(first, group, at) and is_in(second, group, at) {
+        part.has(first) == part.has(second)
+      }
+    }
+  }
+}
+
+spec fn is_united(partition: Partition, group: Group, at: Int) -> Bool {
+  every first: Place, second: Place {
+    if is_in(first, group, at) and is_in(second, group, at) {
+      partition.leader(first) == partition.leader(second)
+    }
+  }
 }

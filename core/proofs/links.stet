@@ -1,0 +1,206 @@
+// Lemmas that turn what `chain_groups` says of the steps' groups into claims about chains of fates.
+
+part of history
+
+// Whether these are the codes of the editions at these positions.
+spec fn History.are_listed(self, named: [Int], listed: [EditionCodes]) -> Bool {
+  listed.size == named.size and every at, position in named {
+    0 <= position < @revisions.size
+      and listed[at].edition == @names.key_at(position)
+      and listed[at].codes == @revisions[position].backward.keys()
+  }
+}
+
+// Whether a step has the comparable groups of two editions, and their codes that lose or gain
+// ground.
+spec fn History.is_step_between(self, start: Int, end: Int, step: Step) -> Bool {
+  0 <= start < @revisions.size
+    and 0 <= end < @revisions.size
+    and (every code, _ in @revisions[start].backward {
+      step.lost.has(code) == @loses_ground(start, code, end)
+        and any group in step.groups { group.from.has(code) }
+    })
+    and (every code, _ in @revisions[end].backward {
+      step.gained.has(code) == @loses_ground(end, code, start)
+    })
+    and every group in step.groups {
+      @keeps_together(start, end, group) and @is_smallest(start, end, group)
+    }
+}
+
+spec fn History.are_steps(self, named: [Int], steps: [Step]) -> Bool {
+  steps.size == max(named.size - 1, 0)
+    and every at, step in steps { @is_step_between(named[at], named[at + 1], step) }
+}
+
+// A chain of fates passes through every edition on its way.
+proof fn linked_through(history: History, start: Int, middle: Int, end: Int) {
+  require 0 <= start <= middle <= end < history.revisions.size
+  claim every code: Text, other: Text {
+    if history.is_linked(start, code, end, other) {
+      any between: Text {
+        history.is_linked(start, code, middle, between)
+          and history.is_linked(middle, between, end, other)
+      }
+    }
+  }
+
+  if middle < end { linked_through(history, start, middle, end - 1) }
+}
+
+proof fn linked_are_listed(history: History, start: Int, end: Int) {
+  require 0 <= start <= end < history.revisions.size
+  claim every code: Text, other: Text {
+    if history.is_linked(start, code, end, other) {
+      history.revisions[start].backward.has(code) == history.revisions[end].backward.has(other)
+    }
+  }
+
+  if start < end { linked_are_listed(history, start, end - 1) }
+}
+
+// Linked codes of neighboring editions share a comparable group, and so a group of the series.
+proof fn neighbors_stay_together(
+  history: History,
+  named: [Int],
+  listed: [EditionCodes],
+  steps: [Step],
+  group: SeriesGroup,
+  first: Place,
+  second: Place,
+) {
+  require history.are_in_order(named),
+    history.are_listed(named, listed),
+    history.are_steps(named, steps)
+  require group.is_drawn_from(listed), group.follows_ties(listed, steps)
+  require history.are_linked(named, first, second), second.at == first.at + 1
+  claim group.has(first) == group.has(second)
+
+  linked_are_listed(history, named[first.at], named[second.at])
+  prove lists(listed, first) == lists(listed, second)
+  prove history.is_step_between(named[first.at], named[second.at], steps[first.at])
+  prove if lists(listed, first) { are_tied(steps, first, second) }
+}
+
+// A group that keeps neighbors together keeps any linked codes together, as far as the edition
+// `last`.
+proof fn chains_stay_together(
+  history: History,
+  named: [Int],
+  group: SeriesGroup,
+  first: Place,
+  last: Int,
+) {
+  require history.are_in_order(named), 0 <= first.at <= last < named.size
+  require every at in 1..named.size {
+    every code: Text, other: Text {
+      if history.is_linked(named[at - 1], code, named[at], other) {
+        codes_at(group.editions, at - 1).has(code) == codes_at(group.editions, at).has(other)
+      }
+    }
+  }
+
+  claim every other: Text {
+    if history.is_linked(named[first.at], first.code, named[last], other) {
+      group.has(first) == codes_at(group.editions, last).has(other)
+    }
+  }
+
+  if first.at < last {
+    chains_stay_together(history, named, group, first, last - 1)
+    linked_through(history, named[first.at], named[last - 1], named[last])
+  }
+}
+
+proof fn links_stay_together(
+  history: History,
+  named: [Int],
+  listed: [EditionCodes],
+  steps: [Step],
+  group: SeriesGroup,
+) {
+  require history.are_in_order(named),
+    history.are_listed(named, listed),
+    history.are_steps(named, steps)
+  require group.is_drawn_from(listed), group.follows_ties(listed, steps)
+  claim history.keeps_series_together(named, group)
+
+  prove every at in 1..named.size {
+    every code: Text, other: Text {
+      if history.is_linked(named[at - 1], code, named[at], other) {
+        codes_at(group.editions, at - 1).has(code) == codes_at(group.editions, at).has(other)
+      }
+    }
+  } by {
+    neighbors_stay_together(
+      history,
+      named,
+      listed,
+      steps,
+      group,
+      Place { at: at - 1, code },
+      Place { at, code: other },
+    )
+  }
+
+  prove every first: Place, second: Place {
+    if history.are_linked(named, first, second) { group.has(first) == group.has(second) }
+  } by {
+    chains_stay_together(history, named, group, first, second.at)
+  }
+}
+
+spec fn codes_in(part: [Place], at: Int) -> [Text] {
+  claim result.size <= part.size
+  claim every place: Place {
+    if place.at == at { result.has(place.code) == part.has(place) }
+  }
+
+  part.filter(place => place.at == at).map(place => place.code)
+}
+
+// No comparable group could be smaller, so whatever keeps linked codes together keeps each one
+// whole.
+proof fn links_keep_groups_whole(
+  history: History,
+  named: [Int],
+  step: Step,
+  at: Size,
+  part: List<Place>,
+) {
+  require at + 1 < named.size, history.is_step_between(named[at], named[at + 1], step)
+  require history.keeps_links(named, part), part.size <= 1 << 48
+  claim keeps_whole(part, step.groups, at)
+
+  pair = Group { from: codes_in(part, at), to: codes_in(part, at + 1), coverage: :same }
+  prove every code: Text, other: Text {
+    if history.is_linked(named[at], code, named[at + 1], other) {
+      pair.from.has(code) == pair.to.has(other)
+    }
+  } by {
+    prove history.are_linked(named, Place { at, code }, Place { at: at + 1, code: other })
+  }
+
+  prove history.keeps_together(named[at], named[at + 1], pair)
+  prove every group in step.groups { not pair.cuts(group) }
+}
+
+proof fn steps_are_right(
+  history: History,
+  named: [Int],
+  listed: [EditionCodes],
+  steps: [Step],
+  group: SeriesGroup,
+) {
+  require history.are_listed(named, listed), history.are_steps(named, steps)
+  require group.is_drawn_from(listed), group.steps.size == steps.size
+  require every at, step in steps { group.is_marked_by(at, step) }
+  require any place: Place { group.has(place) }
+  claim history.spans(named, group) and history.has_right_steps(named, group)
+
+  prove every at, members in group.editions {
+    every code in members.codes { history.revisions[named[at]].backward.has(code) }
+  } by {
+    prove group.has(Place { at, code })
+  }
+}
