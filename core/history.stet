@@ -217,6 +217,10 @@ pub fn History.series(self, editions: [Text]) -> List<SeriesGroup> fails Unknown
     }
   }
 
+  claim if succeeds {
+    every group in result { group.is_well_formed() }
+  }
+
   positions = @positions(editions)
   listed = @listed(positions)
 
@@ -241,11 +245,22 @@ pub fn History.series(self, editions: [Text]) -> List<SeriesGroup> fails Unknown
     }
   }
 
+  prove every group in groups {
+    every at in 0..group.steps.size { group.keeps_a_code(at) }
+  } by {
+    same_step_keeps_a_code(self, positions, group, at)
+  }
+
   groups
 }
 
 // How many editions came before this one.
 internal fn History.position(self, edition: Str) -> Int fails Unknown {
+  claim succeeds == @names.has(edition)
+  claim if succeeds {
+    @position_of(edition) == result and 0 <= result < @editions().size
+  }
+
   @names.position(edition) else fail :edition(edition)
 }
 

@@ -122,10 +122,10 @@ fn gather(editions: [EditionCodes], take partition: Partition) -> List<SeriesGro
     }
   }
 
-  var rows = Rows { leaders: Set(), groups: [] }
+  var rows = Rows { editions, leaders: Set(), groups: [] }
   for at, listed in editions {
     invariant every place: Place { partition.leader(place) == (old partition).leader(place) }
-    invariant rows.is_valid(editions)
+    invariant identical(rows.editions, editions)
     invariant rows.has_gathered(editions, old partition, at, 0)
     invariant every place: Place {
       count_in(rows.groups, place.at, place.code) == count_done(editions, at, 0, place)
@@ -133,14 +133,14 @@ fn gather(editions: [EditionCodes], take partition: Partition) -> List<SeriesGro
 
     for next, code in listed.codes {
       invariant every place: Place { partition.leader(place) == (old partition).leader(place) }
-      invariant rows.is_valid(editions)
+      invariant identical(rows.editions, editions)
       invariant rows.has_gathered(editions, old partition, at, next)
       invariant every place: Place {
         count_in(rows.groups, place.at, place.code) == count_done(editions, at, next, place)
       }
 
       place = Place { at, code }
-      rows.add(editions, partition.find_leader(place), place)
+      rows.add(partition.find_leader(place), place)
     }
   }
 
@@ -151,16 +151,29 @@ fn gather(editions: [EditionCodes], take partition: Partition) -> List<SeriesGro
     }
   }
 
+  // Without this step, the proof of the last claim takes half a minute.
+  prove every row, group in rows.groups {
+    every place: Place {
+      group.has(place)
+        == (lists(editions, place) and (old partition).leader(place) == rows.leaders.key_at(row))
+    }
+  } by {
+    prove group.has(place) == rows.has(rows.leaders.key_at(row), place)
+  }
+
   rows.groups
 }
 
 // The groups so far, each at the position of its set's leader.
-type Rows { leaders: Set<Place>, groups: List<SeriesGroup> }
+type Rows { editions: [EditionCodes], leaders: Set<Place>, groups: List<SeriesGroup> }
+  claim @leaders.size == @groups.size
+  claim every group in @groups {
+    group.has_names_of(@editions) and any place: Place { group.has(place) }
+  }
 
-fn Rows.add(edit self, editions: [EditionCodes], leader: Place, place: Place) {
-  proved require @is_valid(editions)
-  require 0 <= place.at < editions.size
-  claim @is_valid(editions)
+fn Rows.add(edit self, leader: Place, place: Place) {
+  require 0 <= place.at < @editions.size
+  claim identical(@editions, old @editions)
   claim every key: Place, other: Place {
     @has(key, other) == ((old self).has(key, other) or (key == leader and other == place))
   }
@@ -173,17 +186,11 @@ fn Rows.add(edit self, editions: [EditionCodes], leader: Place, place: Place) {
   row = @leaders.position(leader) else @groups.size
   if row == @groups.size {
     @leaders.add(leader)
-    blank = editions.map(listed => EditionCodes { edition: listed.edition, codes: [] })
+    blank = @editions.map(listed => EditionCodes { edition: listed.edition, codes: [] })
     @groups.push(SeriesGroup { editions: blank, steps: [] })
   }
 
   @groups[row].editions[place.at].codes.push(place.code)
-}
-
-spec fn Rows.is_valid(self, editions: [EditionCodes]) -> Bool {
-  @leaders.size == @groups.size and every group in @groups {
-    group.has_names_of(editions) and any place: Place { group.has(place) }
-  }
 }
 
 spec fn Rows.has(self, leader: Place, place: Place) -> Bool {
@@ -241,6 +248,20 @@ internal spec fn SeriesGroup.has(self, place: Place) -> Bool { lists(@editions, 
 internal spec fn SeriesGroup.across(self, at: Int) -> Group? {
   if not (0 <= at < @steps.size and at + 1 < @editions.size) { return none }
   Group { from: @editions[at].codes, to: @editions[at + 1].codes, coverage: @steps[at] }
+}
+
+// Whether a group has a step between each edition and the next, and none that's the same leads from
+// some codes to none.
+internal spec fn SeriesGroup.is_well_formed(self) -> Bool {
+  @steps.size == @editions.size - 1 and every at in 0..@steps.size { @keeps_a_code(at) }
+}
+
+internal spec fn SeriesGroup.keeps_a_code(self, at: Int) -> Bool {
+  if @steps.get(at) is some(:same) and codes_at(@editions, at + 1).is_empty() {
+    codes_at(@editions, at).is_empty()
+  } else {
+    true
+  }
 }
 
 // Whether `part` has some of a group's codes, but not all.

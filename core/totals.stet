@@ -39,9 +39,13 @@ pub fn add_up<V: Owned>(
   values: Map<Text, V>,
   number_of: fn(V) -> Int,
 ) -> Total fails Overflow {
+  claim if succeeds and members.codes.is_empty() { result is :sum(0) }
+
   // No list of Ints can overflow an i128, so the order of the values doesn't matter.
   var sum: i128 = 0, missing = List<Text>()
-  for code in members.codes {
+  for at, code in members.codes {
+    invariant at * Int.min_value() <= sum <= at * Int.max_value()
+
     if values.get(code) is some(value) { sum += number_of(value) } else { missing.push(code) }
   }
 
@@ -51,6 +55,11 @@ pub fn add_up<V: Owned>(
 
 // The change over each of a group's steps, given its total in each edition.
 pub fn find_changes(group: SeriesGroup, totals: [Total]) -> List<Int?> fails Overflow {
+  proved require group.is_well_formed() and totals.size == group.editions.size
+  proved require every at, members in group.editions {
+    if members.codes.is_empty() { totals[at] is :sum(0) }
+  }
+
   var changes = List<Int?>()
   for at, step in group.steps {
     if step is :same and totals[at] is :sum(before) and totals[at + 1] is :sum(after) {

@@ -24,14 +24,22 @@ fn use_history(edit history: History, edition: Str, code: Str) {
   _ = history.translate(edition, code, code)
   _ = history.related(edition, code)
   _ = history.comparable_groups(edition, code)
+  _ = history.series([edition, code])
 }
 
-fn use_map<V: Owned + Copy>(history: History, edition: Str, code: Str, value: V) {
+fn use_map<V: Owned + Copy>(
+  history: History,
+  edition: Str,
+  code: Str,
+  value: V,
+  number_of: fn(V) -> Int,
+) {
   var map = EditionMap<V>.new(history)
   map.add_edition(edition, [code])
   map.put(edition, code, value)
   _ = map.get(edition, code)
   _ = map.lookup(edition, code)
+  _ = map.totals([edition, code], number_of)
   _ = map.remove(edition, code)
 }
 
@@ -42,9 +50,9 @@ fn main() {
   code = Env.get("CODE") else ""
   var history = History.new()
   use_history(edit history, edition, code)
-  use_map(history, edition, code, 1)
-  use_map(history, edition, code, Text("one"))
-  use_map(history, edition, code, Census { people: 1, towns: [] })
+  use_map(history, edition, code, 1, number => number)
+  use_map(history, edition, code, Text("one"), text => text.size)
+  use_map(history, edition, code, Census { people: 1, towns: [] }, census => census.people)
 }
 END
 
