@@ -2,7 +2,10 @@
 import ./fate { Fate }
 import ./history { History, Match, Unknown }
 import ./revision { Refusal }
-import ./totals { GroupTotals, Overflow, Total, add_up, find_changes }
+import ./series { EditionCodes, SeriesGroup }
+import ./totals {
+  GroupTotals, Overflow, Total, add_up, are_counted, exact_sum, find_changes, fits_int, is_total_of,
+}
 import ./trace { Relation }
 
 // There's a Map of values for each edition, so a reused code never meets its earlier value.
@@ -138,11 +141,21 @@ pub fn EditionMap.lookup<V: Owned + Copy>(self, edition: Str, code: Str) -> List
 // says which number to take from each value.
 pub fn EditionMap.totals(self, editions: [Text], number_of: fn(V) -> Int) -> List<GroupTotals>
     fails Unknown | Overflow {
+  claim succeeds
+    == ((every edition in editions { @history.editions().has(edition) })
+      and every group in @history.series(editions) { @figures_fit(group, number_of) })
+  claim if succeeds { result.map(row => row.group) == @history.series(editions) }
+  claim if succeeds {
+    every row in result {
+      @are_totals_of(row.group, row.totals, number_of) and row.has_due_changes()
+    }
+  }
+
   var rows = List<GroupTotals>()
   for group in take @history.series(editions) {
     var totals = List<Total>()
     for members in group.editions {
-      totals.push(add_up(members, @values[@history.position(members.edition)], number_of))
+      totals.push(add_up(members, @values_in(members.edition), number_of))
     }
 
     changes = find_changes(group, totals)
@@ -152,8 +165,59 @@ pub fn EditionMap.totals(self, editions: [Text], number_of: fn(V) -> Int) -> Lis
   rows
 }
 
+fn EditionMap.values_in(self, edition: Str) -> read Map<Text, V> fails Unknown {
+  from self
+  claim succeeds == @history.editions().has(edition)
+  claim if succeeds { identical(some(result), @values_of(edition)) }
+  claim if succeeds {
+    every code: Text { identical(result.get(code), @stored(edition, code)) }
+  }
+
+  @values[@history.position(edition)]
+}
+
 pub spec fn EditionMap.stored(self, edition: Text, code: Text) -> V? {
   (try @values.get(try @history.position_of(edition))).get(code)
+}
+
+// Whether these are a group's totals, each of the values that are stored in that very edition.
+spec fn EditionMap.are_totals_of(
+  self,
+  group: SeriesGroup,
+  totals: [Total],
+  number_of: fn(V) -> Int,
+) -> Bool {
+  totals.size == group.editions.size and every at, members in group.editions {
+    @values_of(members.edition) is some(values)
+      and is_total_of(totals[at], members.codes, values, number_of)
+  }
+}
+
+// Whether each of a group's totals that's due fits in an Int, and so does each change.
+spec fn EditionMap.figures_fit(self, group: SeriesGroup, number_of: fn(V) -> Int) -> Bool {
+  (every members in group.editions {
+    if @due_total(members, number_of) is some(total) { fits_int(total) }
+  })
+    and every at in 1..group.editions.size {
+      if group.steps.get(at - 1) is some(:same)
+          and @due_total(group.editions[at - 1], number_of) is some(before)
+          and @due_total(group.editions[at], number_of) is some(after) {
+        fits_int(after - before)
+      }
+    }
+}
+
+spec fn EditionMap.due_total(self, members: EditionCodes, number_of: fn(V) -> Int) -> Int? {
+  values = try @values_of(members.edition)
+  if are_counted(members.codes, values) {
+    exact_sum(members.codes, values, number_of)
+  } else {
+    none
+  }
+}
+
+spec fn EditionMap.values_of(self, edition: Text) -> Map<Text, V>? {
+  @values.get(try @history.position_of(edition))
 }
 
 // Whether the history, and the value under every other key, are as they were before.

@@ -1,4 +1,5 @@
 // Adds up the values of a series' groups, and compares the totals that cover the same ground.
+import ./groups { Coverage }
 import ./series { EditionCodes, SeriesGroup }
 
 // What a group's codes add up to in one edition.
@@ -39,18 +40,26 @@ pub fn add_up<V: Owned>(
   values: Map<Text, V>,
   number_of: fn(V) -> Int,
 ) -> Total fails Overflow {
+  claim fails
+    == (are_counted(members.codes, values)
+      and not fits_int(exact_sum(members.codes, values, number_of)))
+  claim if succeeds { is_total_of(result, members.codes, values, number_of) }
   claim if succeeds and members.codes.is_empty() { result is :sum(0) }
+
+  first = members.codes.first() else return :sum(0)
 
   // No list of Ints can overflow an i128, so the order of the values doesn't matter.
   var sum: i128 = 0, missing = List<Text>()
   for at, code in members.codes {
     invariant at * Int.min_value() <= sum <= at * Int.max_value()
+    invariant sum == exact_sum(members.codes[..at], values, number_of)
+    invariant missing == members.codes[..at].filter(done => not values.has(done))
 
     if values.get(code) is some(value) { sum += number_of(value) } else { missing.push(code) }
   }
 
   if not missing.is_empty() { return :missing(missing) }
-  :sum(Int.of(sum) else fail :total(members.edition, members.codes[0]))
+  :sum(Int.of(sum) else fail :total(members.edition, first))
 }
 
 // The change over each of a group's steps, given its total in each edition.
@@ -58,6 +67,15 @@ pub fn find_changes(group: SeriesGroup, totals: [Total]) -> List<Int?> fails Ove
   proved require group.is_well_formed() and totals.size == group.editions.size
   proved require every at, members in group.editions {
     if members.codes.is_empty() { totals[at] is :sum(0) }
+  }
+
+  claim fails == any at in 0..group.steps.size {
+    due_change(group.steps, totals, at) is some(change) and not fits_int(change)
+  }
+
+  claim if succeeds {
+    result.size == group.steps.size
+      and every at, change in result { change == due_change(group.steps, totals, at) }
   }
 
   var changes = List<Int?>()
@@ -71,4 +89,49 @@ pub fn find_changes(group: SeriesGroup, totals: [Total]) -> List<Int?> fails Ove
   }
 
   changes
+}
+
+// What these codes' values add up to, however large that is.
+pub spec fn exact_sum<V: Owned>(
+  codes: [Text],
+  values: Map<Text, V>,
+  number_of: fn(V) -> Int,
+) -> Int {
+  codes.sum(code => if values.get(code) is some(value) { number_of(value) } else { 0 })
+}
+
+// Whether a total is the sum of all these codes' values, or else lists just those that have none.
+pub spec fn is_total_of<V: Owned>(
+  total: Total,
+  codes: [Text],
+  values: Map<Text, V>,
+  number_of: fn(V) -> Int,
+) -> Bool {
+  match total {
+    :sum(sum) => are_counted(codes, values) and sum == exact_sum(codes, values, number_of)
+    :missing(missing) =>
+      not are_counted(codes, values) and missing == codes.filter(code => not values.has(code))
+  }
+}
+
+pub spec fn are_counted<V: Owned>(codes: [Text], values: Map<Text, V>) -> Bool {
+  every code in codes { values.has(code) }
+}
+
+pub spec fn fits_int(number: Int) -> Bool { Int.min_value() <= number <= Int.max_value() }
+
+// The change that's due over a step, if any, however large it is.
+pub spec fn due_change(steps: [Coverage], totals: [Total], at: Int) -> Int? {
+  if steps.get(at) is some(:same)
+      and totals.get(at) is some(:sum(before))
+      and totals.get(at + 1) is some(:sum(after)) {
+    after - before
+  } else {
+    none
+  }
+}
+
+internal spec fn GroupTotals.has_due_changes(self) -> Bool {
+  @changes.size == @group.steps.size
+    and every at, change in @changes { change == due_change(@group.steps, @totals, at) }
 }
