@@ -1,8 +1,11 @@
 // Values that are stored under an edition and a code, and can be found from any other edition.
+
+part proofs/totals
+
 import ./fate { Fate }
-import ./history { History, Match, Unknown }
+import ./history { History, Match, Parcel, Unknown }
 import ./revision { Refusal }
-import ./series { EditionCodes, SeriesGroup }
+import ./series { EditionCodes, SeriesGroup, codes_at }
 import ./totals {
   GroupTotals, Overflow, Total, add_up, are_counted, exact_sum, find_changes, fits_int, is_total_of,
 }
@@ -151,18 +154,70 @@ pub fn EditionMap.totals(self, editions: [Text], number_of: fn(V) -> Int) -> Lis
     }
   }
 
-  var rows = List<GroupTotals>()
-  for group in take @history.series(editions) {
-    var totals = List<Total>()
-    for members in group.editions {
-      totals.push(add_up(members, @values_in(members.edition), number_of))
+  // No value is lost, or counted twice.
+  claim if succeeds {
+    every edition in editions {
+      if @is_complete(edition) {
+        any at: Size { @adds_up(edition, result, at, number_of) }
+      }
     }
+  }
 
-    changes = find_changes(group, totals)
-    rows.push(GroupTotals { group, totals, changes })
+  // No change comes from a border that moved, or from a code that wasn't counted.
+  claim if succeeds {
+    every parcel: Parcel {
+      if @history.allows(parcel) {
+        every row in result { @compares_like_with_like(row, parcel) }
+      }
+    }
+  }
+
+  groups = @history.series(editions)
+  spec series = groups
+  var rows = List<GroupTotals>()
+  for group in take groups { rows.push(@total_group(group, number_of)) }
+
+  prove every edition in editions {
+    every at: Size {
+      if @is_complete(edition) and @history.is_divided_among(edition, series, at) {
+        @adds_up(edition, rows, at, number_of)
+      }
+    }
+  } by {
+    totals_add_up(self, series, rows, number_of, edition, at)
+  }
+
+  prove every parcel: Parcel {
+    every at, row in rows {
+      if @history.allows(parcel) { @compares_like_with_like(row, parcel) }
+    }
+  } by {
+    prove row.group == series[at] and @history.are_true_of(series, parcel)
+    changes_are_comparable(self, row, number_of, parcel)
   }
 
   rows
+}
+
+fn EditionMap.total_group(self, take group: SeriesGroup, number_of: fn(V) -> Int) -> GroupTotals
+    fails Unknown | Overflow {
+  spec is_sound = (old group).is_well_formed()
+    and every members in (old group).editions { @history.position_of(members.edition) is not none }
+
+  claim if is_sound { succeeds == @figures_fit(old group, number_of) }
+  claim if succeeds {
+    result.group == old group and @are_totals_of(result.group, result.totals, number_of)
+  }
+
+  claim if succeeds and is_sound { result.has_due_changes() }
+
+  var totals = List<Total>()
+  for members in group.editions {
+    totals.push(add_up(members, @values_in(members.edition), number_of))
+  }
+
+  changes = find_changes(group, totals)
+  GroupTotals { group, totals, changes }
 }
 
 fn EditionMap.values_in(self, edition: Str) -> read Map<Text, V> fails Unknown {
@@ -213,6 +268,49 @@ spec fn EditionMap.due_total(self, members: EditionCodes, number_of: fn(V) -> In
     exact_sum(members.codes, values, number_of)
   } else {
     none
+  }
+}
+
+spec fn EditionMap.is_complete(self, edition: Text) -> Bool {
+  every code: Text {
+    if @history.has_code(edition, code) { @stored(edition, code) is not none }
+  }
+}
+
+// Whether each row has a total for this edition, at position `at`, and those add up to its whole
+// total.
+spec fn EditionMap.adds_up(
+  self,
+  edition: Text,
+  rows: [GroupTotals],
+  at: Int,
+  number_of: fn(V) -> Int,
+) -> Bool {
+  (every row in rows {
+    row.group.editions.get(at)?.edition == edition and row.totals.get(at) is some(:sum(_))
+  }) and rows.sum(row => row.sum_at(at)) == @sum_of(edition, @history.listed_in(edition), number_of)
+}
+
+spec fn EditionMap.sum_of(self, edition: Text, codes: [Text], number_of: fn(V) -> Int) -> Int {
+  codes.sum(code => @number_at(edition, code, number_of))
+}
+
+spec fn EditionMap.number_at(self, edition: Text, code: Text, number_of: fn(V) -> Int) -> Int {
+  if @stored(edition, code) is some(value) { number_of(value) } else { 0 }
+}
+
+// Whether each of a row's changes has this parcel on both sides or on neither, and a value for
+// every code.
+spec fn EditionMap.compares_like_with_like(self, row: GroupTotals, parcel: Parcel) -> Bool {
+  every at, change in row.changes {
+    if change is not none {
+      row.group.editions.get(at) is some(before)
+        and row.group.editions.get(at + 1) is some(after)
+        and @history.covers(before.edition, before.codes, parcel)
+          == @history.covers(after.edition, after.codes, parcel)
+        and (every code in before.codes { @stored(before.edition, code) is not none })
+        and every code in after.codes { @stored(after.edition, code) is not none }
+    }
   }
 }
 

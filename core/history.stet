@@ -221,6 +221,19 @@ pub fn History.series(self, editions: [Text]) -> List<SeriesGroup> fails Unknown
     every group in result { group.is_well_formed() }
   }
 
+  claim if succeeds {
+    every edition in editions {
+      any at: Size { @is_divided_among(edition, result, at) }
+    }
+  }
+
+  // However the ground really moved, none leaves or joins a group in a step that isn't marked so.
+  claim if succeeds {
+    every parcel: Parcel {
+      if @allows(parcel) { @are_true_of(result, parcel) }
+    }
+  }
+
   positions = @positions(editions)
   listed = @listed(positions)
 
@@ -251,6 +264,22 @@ pub fn History.series(self, editions: [Text]) -> List<SeriesGroup> fails Unknown
     same_step_keeps_a_code(self, positions, group, at)
   }
 
+  prove every edition in editions {
+    any at: Size { @is_divided_among(edition, groups, at) }
+  } by {
+    named_edition_is_divided(self, positions, groups, edition)
+  }
+
+  prove every parcel: Parcel {
+    if @allows(parcel) { @are_true_of(groups, parcel) }
+  } by {
+    prove every group in groups {
+      every at in 0..group.steps.size { @is_true_of(group, at, parcel) }
+    } by {
+      step_is_true(self, positions, group, at, parcel)
+    }
+  }
+
   groups
 }
 
@@ -270,6 +299,10 @@ fn History.positions(self, editions: [Text]) -> List<Int> fails Unknown {
   claim if succeeds { @are_in_order(result) }
   claim if succeeds {
     every at in 0..@names.size { result.has(at) == editions.has(@names.key_at(at)) }
+  }
+
+  claim if succeeds {
+    every edition in editions { @position_of(edition) is some(at) and result.has(at) }
   }
 
   var positions = Set<Int>()
@@ -346,6 +379,11 @@ fn History.side(self, start: Int, end: Int) -> Side {
 fn History.listed(self, positions: [Int]) -> List<EditionCodes> {
   proved require every at in positions { 0 <= at < @revisions.size }
   claim @are_listed(positions, result)
+  claim every at, position in positions {
+    every code: Text {
+      result[at].codes.count_of(code) == once_if(@revisions[position].backward.has(code))
+    }
+  }
 
   positions.map(at => EditionCodes {
     edition: @names.key_at(at),
@@ -519,6 +557,19 @@ spec fn History.spans(self, named: [Int], group: SeriesGroup) -> Bool {
     }
 }
 
+// Whether each group has this edition at position `at`, and between them they have each of its
+// codes once.
+pub spec fn History.is_divided_among(self, edition: Text, groups: [SeriesGroup], at: Int) -> Bool {
+  (every code: Text {
+    count_in(groups, at, code) == once_if(@has_code(edition, code))
+  })
+    and every group in groups {
+      group.editions.get(at) is some(members)
+        and members.edition == edition
+        and every code in members.codes { @has_code(edition, code) }
+    }
+}
+
 // Whether each step is marked by the same rule as a comparable group.
 spec fn History.has_right_steps(self, named: [Int], group: SeriesGroup) -> Bool {
   every at in 0..named.size - 1 {
@@ -605,6 +656,13 @@ pub spec fn History.comes_before(self, first: Match, second: Match) -> Bool {
 
 pub spec fn History.has_code(self, edition: Text, code: Text) -> Bool {
   @names.position(edition) is some(at) and @revisions[at].backward.has(code)
+}
+
+pub spec fn History.listed_in(self, edition: Text) -> [Text] {
+  claim every code: Text { result.count_of(code) == once_if(@has_code(edition, code)) }
+
+  at = @names.position(edition) else return []
+  @revisions[at].backward.keys()
 }
 
 pub spec fn History.position_of(self, edition: Text) -> Int? { @names.position(edition) }

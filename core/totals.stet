@@ -62,33 +62,46 @@ pub fn add_up<V: Owned>(
   :sum(Int.of(sum) else fail :total(members.edition, first))
 }
 
-// The change over each of a group's steps, given its total in each edition.
+// The change over each of a group's steps, given its total in each edition. With a `proved require`
+// here, every program that calls `totals` would spend a minute proving it for its own closure.
 pub fn find_changes(group: SeriesGroup, totals: [Total]) -> List<Int?> fails Overflow {
-  proved require group.is_well_formed() and totals.size == group.editions.size
-  proved require every at, members in group.editions {
-    if members.codes.is_empty() { totals[at] is :sum(0) }
+  claim if can_be_totals_of(group, totals) {
+    fails == any at in 0..group.steps.size {
+      due_change(group.steps, totals, at) is some(change) and not fits_int(change)
+    }
   }
 
-  claim fails == any at in 0..group.steps.size {
-    due_change(group.steps, totals, at) is some(change) and not fits_int(change)
-  }
-
-  claim if succeeds {
+  claim if succeeds and can_be_totals_of(group, totals) {
     result.size == group.steps.size
       and every at, change in result { change == due_change(group.steps, totals, at) }
   }
 
   var changes = List<Int?>()
-  for at, step in group.steps {
-    if step is :same and totals[at] is :sum(before) and totals[at + 1] is :sum(after) {
-      later = group.editions[at + 1]
-      changes.push(after.checked_sub(before) else fail :change(later.edition, later.codes[0]))
+  for at in 0..group.editions.size - 1 {
+    if group.steps.get(at) is some(:same)
+        and totals.get(at) is some(:sum(before))
+        and totals.get(at + 1) is some(:sum(after)) {
+      changes.push(change_to(group.editions[at + 1], before, after))
     } else {
       changes.push(none)
     }
   }
 
   changes
+}
+
+fn change_to(later: EditionCodes, before: Int, after: Int) -> Int fails Overflow {
+  // A step that's the same only ends with no codes if it began with none.
+  first = later.codes.first() else return 0
+  after.checked_sub(before) else fail :change(later.edition, first)
+}
+
+spec fn can_be_totals_of(group: SeriesGroup, totals: [Total]) -> Bool {
+  group.is_well_formed()
+    and totals.size == group.editions.size
+    and every at, members in group.editions {
+      if members.codes.is_empty() { totals[at] is :sum(0) }
+    }
 }
 
 // What these codes' values add up to, however large that is.
@@ -134,4 +147,8 @@ pub spec fn due_change(steps: [Coverage], totals: [Total], at: Int) -> Int? {
 internal spec fn GroupTotals.has_due_changes(self) -> Bool {
   @changes.size == @group.steps.size
     and every at, change in @changes { change == due_change(@group.steps, @totals, at) }
+}
+
+internal spec fn GroupTotals.sum_at(self, at: Int) -> Int {
+  if @totals.get(at) is some(:sum(sum)) { sum } else { 0 }
 }

@@ -65,6 +65,21 @@ pub spec fn History.covers(self, edition: Text, codes: [Text], parcel: Parcel) -
   at < parcel.size and parcel[at] is some(code) and codes.has(code)
 }
 
+pub spec fn History.are_true_of(self, groups: [SeriesGroup], parcel: Parcel) -> Bool {
+  every group in groups {
+    every at in 0..group.steps.size { @is_true_of(group, at, parcel) }
+  }
+}
+
+// Whether a step is marked as lost if this parcel left the group, and as gained if it joined.
+pub spec fn History.is_true_of(self, group: SeriesGroup, at: Int, parcel: Parcel) -> Bool {
+  if not (0 <= at < group.steps.size and at + 1 < group.editions.size) { return false }
+  was_in = @covers(group.editions[at].edition, group.editions[at].codes, parcel)
+  is_in = @covers(group.editions[at + 1].edition, group.editions[at + 1].codes, parcel)
+  (if was_in and not is_in { group.steps[at] is :lost | :lost_and_gained })
+    and if is_in and not was_in { group.steps[at] is :gained | :lost_and_gained }
+}
+
 // Whether a parcel has a code in two editions, and in all those between them.
 spec fn lasts(parcel: Parcel, start: Int, end: Int) -> Bool {
   every at, code in parcel {
@@ -107,4 +122,27 @@ proof fn parcel_continues(history: History, parcel: Parcel, start: Int, code: Te
 
   if start < end { parcel_continues(history, parcel, start, code, end - 1) }
   if start > end { parcel_continues(history, parcel, start, code, end + 1) }
+}
+
+proof fn step_is_true(
+  history: History,
+  named: [Int],
+  group: SeriesGroup,
+  at: Size,
+  parcel: Parcel,
+) {
+  require history.allows(parcel), history.are_in_order(named), history.spans(named, group)
+  require history.has_right_steps(named, group), history.keeps_series_together(named, group)
+  require at < group.steps.size
+  claim history.is_true_of(group, at, parcel)
+
+  (start, end) = (named[at], named[at + 1])
+  parcel_arrives(history, parcel, start, end)
+  parcel_arrives(history, parcel, end, start)
+  parcel_links(history, parcel, start, end)
+  prove group.across(at) is some(pair) and history.is_marked_rightly(start, end, pair)
+  if lasts(parcel, start, end) and parcel[start] is some(code) and parcel[end] is some(other) {
+    prove history.are_linked(named, Place { at, code }, Place { at: at + 1, code: other })
+    prove group.has(Place { at, code }) == group.has(Place { at: at + 1, code: other })
+  }
 }

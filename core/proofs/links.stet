@@ -252,3 +252,26 @@ proof fn same_step_keeps_a_code(history: History, named: [Int], group: SeriesGro
     }
   }
 }
+
+proof fn named_edition_is_divided(
+  history: History,
+  named: [Int],
+  groups: [SeriesGroup],
+  edition: Text,
+) {
+  require history.are_in_order(named),
+    named.size <= 1 << 48,
+    history.position_of(edition) is some(wanted) and named.has(wanted)
+  require every group in groups { history.spans(named, group) }
+  require every at, position in named {
+    every code: Text {
+      count_in(groups, at, code) == once_if(history.revisions[position].backward.has(code))
+    }
+  }
+
+  claim any at: Size { history.is_divided_among(edition, groups, at) }
+
+  prove every at, position in named {
+    if history.position_of(edition) == position { history.is_divided_among(edition, groups, at) }
+  }
+}
