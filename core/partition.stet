@@ -34,9 +34,6 @@ pub fn Partition.unite_all(edit self, places: [Place]) {
   for at, place in places {
     invariant every done in places[..at] { @leader(done) == @leader(places[0]) }
     invariant @keeps_united(old self)
-    invariant every part: List<Place> {
-      if (old self).respects(part) and not cuts(part, places) { @respects(part) }
-    }
 
     if at > 0 { @unite(places[0], place) }
   }

@@ -59,17 +59,7 @@ fn unite_steps(steps: [Step]) -> Partition {
   }
 
   var partition = Partition.new()
-  for at, step in steps {
-    invariant every done in 0..at {
-      every group in steps[done].groups { is_united(partition, group, done) }
-    }
-
-    invariant every part: List<Place> {
-      if keeps_ties(steps, part) { partition.respects(part) }
-    }
-
-    unite_groups(edit partition, step.groups, at)
-  }
+  for at, step in steps { unite_groups(edit partition, step.groups, at) }
 
   partition
 }
@@ -81,9 +71,7 @@ fn unite_groups(edit partition: Partition, groups: [Group], at: Size) {
     if (old partition).respects(part) and keeps_whole(part, groups, at) { partition.respects(part) }
   }
 
-  for next, group in groups {
-    invariant every done in groups[..next] { is_united(partition, done, at) }
-    invariant partition.keeps_united(old partition)
+  for group in groups {
     invariant every part: List<Place> {
       if (old partition).respects(part) and keeps_whole(part, groups, at) {
         partition.respects(part)

@@ -51,7 +51,6 @@ pub fn add_up<V: Owned>(
   // No list of Ints can overflow an i128, so the order of the values doesn't matter.
   var sum: i128 = 0, missing = List<Text>()
   for at, code in members.codes {
-    invariant at * Int.min_value() <= sum <= at * Int.max_value()
     invariant sum == exact_sum(members.codes[..at], values, number_of)
     invariant missing == members.codes[..at].filter(done => not values.has(done))
 

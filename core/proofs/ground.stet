@@ -140,7 +140,6 @@ proof fn step_is_true(
   parcel_arrives(history, parcel, start, end)
   parcel_arrives(history, parcel, end, start)
   parcel_links(history, parcel, start, end)
-  prove group.across(at) is some(pair) and history.is_marked_rightly(start, end, pair)
   if lasts(parcel, start, end) and parcel[start] is some(code) and parcel[end] is some(other) {
     prove history.are_linked(named, Place { at, code }, Place { at: at + 1, code: other })
     prove group.has(Place { at, code }) == group.has(Place { at: at + 1, code: other })

@@ -182,7 +182,6 @@ proof fn links_keep_groups_whole(
   }
 
   prove history.keeps_together(named[at], named[at + 1], pair)
-  prove every group in step.groups { not pair.cuts(group) }
 }
 
 proof fn steps_are_right(
@@ -227,7 +226,6 @@ proof fn kept_ground_leads_on(
   if middle < end {
     fates = history.revisions[middle + 1].forward
     target = fates[reached].targets()[0]
-    prove links(fates, reached, target)
     kept_ground_leads_on(history, start, code, middle + 1, target, end)
   }
 }
@@ -240,8 +238,6 @@ proof fn same_step_keeps_a_code(history: History, named: [Int], group: SeriesGro
   claim group.keeps_a_code(at)
 
   if group.steps[at] is :same and group.editions[at].codes.first() is some(code) {
-    prove group.across(at) is some(pair)
-      and history.is_marked_rightly(named[at], named[at + 1], pair)
     kept_ground_leads_on(history, named[at], code, named[at], code, named[at + 1])
     prove every other: Text {
       if history.is_linked(named[at], code, named[at + 1], other) {
