@@ -1,7 +1,7 @@
 # editions
 A Stet package for code lists, such as product categories or districts, whose codes are renamed,
 split and merged between editions. Store values under the codes of their day, look them up from any
-other edition, and find the groups of codes whose totals can still be compared.
+other edition, and compare the totals of groups of codes across any series of editions.
 
 Add it with `stet add PATH/TO/THIS/FOLDER local/editions`. The first time, that takes about half a
 minute, since it proves that the package can't panic.
@@ -38,7 +38,7 @@ fn main() {
 [tapes] [] lost
 [] [apps] gained
 ```
-demo/main.stet goes on to compare the totals of two censuses.
+demo/main.stet goes on to print a table of totals for three censuses.
 
 ## Editions
 Add editions oldest first. Give each one's whole list of codes, and a fate for every code of the
@@ -70,8 +70,10 @@ A `History` holds editions alone. An `EditionMap<V>` holds values too, and has i
 | `history.translate(edition, code, into)` | Lists the related codes of an earlier or later edition. |
 | `history.related(edition, code)` | Does that for every edition. |
 | `history.comparable_groups(from, to)` | Divides two editions' codes into the smallest groups. |
+| `history.series(editions)` | Does that for any number of editions. |
 | `map.put(edition, code, value)`, `get`, `remove` | Work on the value under that very key. |
 | `map.lookup(edition, code)` | Lists copies of the related entries of every edition. |
+| `map.totals(editions, number_of)` | Gives that series with each group's totals and changes. |
 
 A match is `:exact` if the code was continued through every edition on the way, and otherwise
 `:overlapping`. **Compare a group's totals only if its `coverage` is `:same`.** It's `:lost`,
@@ -87,6 +89,47 @@ seconds in all, and 400 MB. A call's time grows with the editions and the relate
 even if it returns few of them. So where thousands of codes merge and then split again, following
 each one across both changes takes quadratic time, while `comparable_groups` stays fast. A lookup
 only goes as far as the oldest and the newest edition that have values.
+
+## Series and totals
+Name editions in any order. Their series is oldest first, and a repeated name counts once. An edition
+that you don't name only carries the fates between those that you do. With the sales above:
+
+```stet
+sales.put("2010", "tea", 20)
+sales.put("2020", "drinks", 26)
+for row in sales.totals(["2010", "2020"], sold => sold) {
+  figures = row.totals.map(total => match total {
+    :sum(sum) => "{sum}"
+    :missing(codes) => "no value for {codes.join(" ")}"
+  })
+
+  change = if row.changes[0] is some(amount) { "change {amount}" } else { "no change given" }
+  Console.print("{figures.join(", ")}: {row.group.steps[0].name}, {change}")
+}
+```
+```text
+20, 26: same, change 6
+no value for nuts, no value for snacks: same, no change given
+no value for tapes, 0: lost, no change given
+0, no value for apps: gained, no change given
+```
+`series` lists `SeriesGroup`s, and `totals` lists a `GroupTotals` row for each of them. Its function
+picks the Int to add up from each value, as in `census => census.households`.
+
+| Field | What it lists |
+|-|-|
+| `group.editions` | For each named edition, its name as `edition`, and the group's `codes` there, if any. |
+| `group.steps` | The coverage from each of those to the next. With no codes in either, it's `:same`. |
+| `row.totals` | For each edition, the `:sum` of the values stored there, or the codes that are `:missing` one. No codes add up to 0. |
+| `row.changes` | For each step, the later total less the earlier. It's none unless the step is `:same` and both totals exist. |
+
+Groups are in the order of the oldest named edition in which they have a code, and then of their
+first code there. If a total or a change that's due won't fit in an Int, `totals` fails with an
+`Overflow`. That names the edition (the later, for a change) and the group's first code there.
+
+Registering 11 editions of 100,000 codes, storing a value for each and totaling them takes about
+three seconds, and up to 1 GB. A merge and then a split doesn't slow a series down. Every group lists
+every named edition, so if no code ever lasts, their 1,100,000 groups take five seconds and 2.2 GB.
 
 ## What's proved
 These hold for every call that returns or fails. They rely on the claims of Stet's own libraries.
@@ -108,18 +151,30 @@ These hold for every call that returns or fails. They rely on the claims of Stet
   to the other edition, and as gained just when one of its `to` codes does.
 - A group that's marked `:same` covers the same ground in both editions, and so does an exact match.
   One that's just `:lost` has gained nothing, and one that's just `:gained` has lost nothing.
-- No call panics, short of running out of memory. Your own program can say `must not panic`.
+- A series has the named editions, oldest first and once each, and each of their codes is in exactly
+  one group. Related codes of any two of them share a group, and no group is empty or could be
+  smaller. Each step is marked by the same rule as a comparable group, and means the same for ground.
+- `totals` has the groups of that series. A total is the exact sum of the group's values in that very
+  edition, or else lists just the codes that have none. A change is given just when its step is
+  `:same` and both totals exist, and is their difference. The call fails just when a name is unknown,
+  or a total or a change that's due won't fit.
+- When every code of a named edition has a value, the groups' totals add up to its whole total.
+- A change is never given between totals that cover different ground, or that leave out a code.
+- No call panics, short of running out of memory or a panic in the function that you give `totals`.
+  Your own program can say `must not panic`.
 
 Where the proofs stop:
 - They take your fates as true, and hold however the ground moved within them. Nothing can tell that
   a split left out one of its parts. Fates don't say which ground went where, so after a merge and
   then a split, a group may be larger than someone who knew the ground would make it.
-- The proofs about `EditionMap` are for Int values. test/importer.sh also proves that it doesn't
-  panic with Text or a record. Those about translations and groups don't depend on the values.
+- The proofs about `EditionMap` are for Int values, which `totals` takes as they are.
+  test/importer.sh also proves that it doesn't panic with Text or a record. Those about translations,
+  groups and series don't depend on the values.
 
 ## What's only tested
-- The order of groups, and of the codes within one. tests/model.tests compares groups and
-  translations with a model of the ground itself, on generated histories of a few codes and of dozens.
-- Which `Refusal` or `Unknown` a call fails with, and its message.
-- The answers of maps of Text values.
+- The order of groups, and of the codes within one, and so that a series of two editions lists just
+  what `comparable_groups` does. tests/model.tests compares groups, series and translations with a
+  model of the ground itself, on generated histories of a few codes and of dozens.
+- Which `Refusal`, `Unknown` or `Overflow` a call fails with, and its message.
+- The answers of maps of Text values, and the totals of records.
 - How long calls take. test/large.stet gives each of its large histories 30 seconds.
