@@ -5,7 +5,7 @@ part proofs/totals
 import ./fate { Fate }
 import ./history { History, Match, Parcel, Unknown }
 import ./revision { Refusal }
-import ./series { EditionCodes, SeriesGroup, codes_at }
+import ./series { EditionCodes, SeriesGroup, codes_at, count_in }
 import ./totals {
   GroupTotals, Overflow, Total, add_up, are_counted, exact_sum, find_changes, fits_int, is_total_of,
 }

@@ -11,7 +11,7 @@ proof fn totals_add_up<V: Owned>(
   at: Size,
 ) {
   require map.is_complete(edition), map.history.is_divided_among(edition, groups, at)
-  require rows.map(row => row.group) == groups
+  require identical(rows.map(row => row.group), groups)
   require every row in rows { map.are_totals_of(row.group, row.totals, number_of) }
   claim map.adds_up(edition, rows, at, number_of)
 
@@ -20,12 +20,16 @@ proof fn totals_add_up<V: Owned>(
       and row.totals.get(at) is some(:sum(sum))
       and sum == map.sum_of(edition, codes_at(row.group.editions, at), number_of)
   } by {
-    prove row.group == groups[index]
+    prove identical(row.group, groups[index])
+    prove at < row.group.editions.size and row.group.editions[at].edition == edition
+    prove every code in row.group.editions[at].codes { map.history.has_code(edition, code) }
     counted_codes_have_a_total(map, row, number_of, at, edition)
   }
 
-  pieces_add_up(
-    groups.map(group => codes_at(group.editions, at)),
+  rows_add_up(
+    groups,
+    rows,
+    at,
     map.history.listed_in(edition),
     code => map.number_at(edition, code, number_of),
   )
@@ -51,30 +55,49 @@ proof fn counted_codes_have_a_total<V: Owned>(
 ) {
   require map.are_totals_of(row.group, row.totals, number_of)
   require at < row.group.editions.size and row.group.editions[at].edition == edition
-  require every code in codes_at(row.group.editions, at) { map.stored(edition, code) is not none }
+  require map.is_complete(edition)
+  require every code in row.group.editions[at].codes { map.history.has_code(edition, code) }
   claim row.totals.get(at) is some(:sum(sum))
     and sum == map.sum_of(edition, codes_at(row.group.editions, at), number_of)
 }
 
-// If some pieces have each code as often as the whole does, their sums add up to its sum.
-proof fn pieces_add_up(pieces: [List<Text>], whole: [Text], number_of: fn(Text) -> Int) {
-  require every code: Text {
-    pieces.sum(piece => piece.count_of(code)) == whole.count_of(code)
+// If the rows have each code as often as the whole does, their sums add up to its sum.
+proof fn rows_add_up(
+  groups: [SeriesGroup],
+  rows: [GroupTotals],
+  at: Size,
+  whole: [Text],
+  number_of: fn(Text) -> Int,
+) {
+  require identical(rows.map(row => row.group), groups)
+  require every code: Text { count_in(groups, at, code) == whole.count_of(code) }
+  require every row in rows {
+    row.sum_at(at) == codes_at(row.group.editions, at).sum(number_of)
   }
 
-  claim pieces.sum(piece => piece.sum(number_of)) == whole.sum(number_of)
+  claim rows.sum(row => row.sum_at(at)) == whole.sum(number_of)
 
-  joined = pieces.flat_map(piece => piece)
-  prove every code in joined + whole { joined.count_of(code) == whole.count_of(code) } by {
-    count_in_pieces(pieces, code)
-  }
-
-  sum_by_pieces(joined, pieces, number_of)
-  permutation_sum(joined, whole, number_of)
+  joined_sum(rows, at, number_of)
+  prove is_permutation(joined(rows, at), whole)
+  permutation_sum(joined(rows, at), whole, number_of)
 }
 
-proof fn count_in_pieces(pieces: [List<Text>], code: Text) {
-  claim pieces.flat_map(piece => piece).count_of(code) == pieces.sum(piece => piece.count_of(code))
+// The rows' codes in one edition, one row after another.
+spec fn joined(rows: [GroupTotals], at: Int) -> [Text] {
+  claim every code: Text {
+    result.count_of(code) == count_in(rows.map(row => row.group), at, code)
+  }
 
-  if pieces.size > 0 { count_in_pieces(pieces[..pieces.size - 1], code) }
+  last = rows.last() else return []
+  joined(rows[..rows.size - 1], at) + codes_at(last.group.editions, at)
+}
+
+proof fn joined_sum(rows: [GroupTotals], at: Size, number_of: fn(Text) -> Int) {
+  require every row in rows {
+    row.sum_at(at) == codes_at(row.group.editions, at).sum(number_of)
+  }
+
+  claim rows.sum(row => row.sum_at(at)) == joined(rows, at).sum(number_of)
+
+  if rows.size > 0 { joined_sum(rows[..rows.size - 1], at, number_of) }
 }
