@@ -21,8 +21,6 @@ proof fn totals_add_up<V: Owned>(
       and sum == map.sum_of(edition, codes_at(row.group.editions, at), number_of)
   } by {
     prove identical(row.group, groups[index])
-    prove at < row.group.editions.size and row.group.editions[at].edition == edition
-    prove every code in row.group.editions[at].codes { map.history.has_code(edition, code) }
     counted_codes_have_a_total(map, row, number_of, at, edition)
   }
 
@@ -79,6 +77,8 @@ proof fn rows_add_up(
 
   joined_sum(rows, at, number_of)
   prove is_permutation(joined(rows, at), whole)
+
+  // The rows only put the codes in another order, which doesn't change their sum.
   permutation_sum(joined(rows, at), whole, number_of)
 }
 
