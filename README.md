@@ -3,7 +3,7 @@ A Stet package for code lists, such as product categories or districts, whose co
 split and merged between editions. Store values under the codes of their day, look them up from any
 other edition, and compare the totals of groups of codes across any series of editions.
 
-Add it with `stet add PATH/TO/THIS/FOLDER local/editions`. The first time, that takes about half a
+Add it with `stet add PATH/TO/THIS/FOLDER local/editions`. The first time, that takes about a
 minute, since it proves that the package can't panic.
 
 ```stet
@@ -168,7 +168,7 @@ Where the proofs stop:
   a split left out one of its parts. Fates don't say which ground went where, so after a merge and
   then a split, a group may be larger than someone who knew the ground would make it.
 - The proofs about `EditionMap` are for Int values, which `totals` takes as they are.
-  test/importer.sh also proves that it doesn't panic with Text or a record. Those about translations,
+  slow/importer.sh also proves that it doesn't panic with Text or a record. Those about translations,
   groups and series don't depend on the values.
 
 ## What's only tested
