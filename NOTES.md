@@ -1,11 +1,13 @@
 # Notes
 
 ## Open questions about the spec
-None.
+- In an edition that's added by its changes, what if B merges into A, and I give A no fate? For now
+  that's refused: A would carry on as it was, so it can't also take ground, and A may be a slip for
+  another code. I have to add that A merged into A. Should that be taken as meant instead?
 
 ## Rules that must always hold
 1. An edition is accepted only if I've said what became of every code of the one before, once each.
-   A refused edition changes nothing.
+   Adding it by its changes says that the rest are unchanged. A refused edition changes nothing.
 2. A reused code is never confused with its earlier meaning. Codes are related by what I stated,
    and never by their spelling.
 3. A split or a merge is never reported as an exact match, in either direction.
@@ -19,11 +21,18 @@ None.
 9. When every code of a named edition has a value, the groups' totals add up to that edition's whole
    total.
 10. A change is never given between totals that cover different ground, or that leave out a code.
+11. An edition that's added by its changes gives every answer that it gives when it's stated in full.
+12. A code of the latest edition that I don't name anywhere in those changes is an exact match for
+    itself in the new one.
 
 ## Other rules
 - Editions form a single line. One that's been accepted can't be changed or removed.
 - Names and codes are any text, compared byte for byte, so "01" isn't "1". An edition may be empty.
 - An edition is refused if it lists a code twice, or if a split has no parts or names one twice.
+- A code that I give as new is refused if it also carries on, or if one of my fates leads to it. It
+  may reuse the spelling of a code that I give a fate, and is then unrelated to that code.
+- Among the changes, I may say that a code continued as itself. It's then listed with the codes that
+  my fates lead to, and not with those that carry on.
 - A code that's split and then merged back together is overlapping, and not exact, though its group
   is marked as the same.
 - A code whose ground ended, or is new, is grouped with whatever it does overlap, if anything, and
