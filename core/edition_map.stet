@@ -45,6 +45,18 @@ pub fn EditionMap.add_edition(edit self, name: Str, codes: [Text], fates: [(Text
   @values.push(Map())
 }
 
+// Adds the next edition, as `History.add_changes` does. Stored values keep their keys, so a code
+// that carries on has no value in the new edition yet.
+pub fn EditionMap.add_changes(
+  edit self,
+  name: Str,
+  fates: [(Text, Fate)] = [],
+  new_codes: [Text] = [],
+) fails Refusal {
+  @history.add_changes(name, fates, new_codes)
+  @values.push(Map())
+}
+
 // Stores a value, and returns the one that it replaces.
 pub fn EditionMap.put(edit self, edition: Str, code: Str, take value: V) -> ignorable V?
     fails Unknown {

@@ -2,6 +2,7 @@
 
 part proofs/ground, proofs/history, proofs/links
 
+import ./changes { state_in_full }
 import ./fate { Fate, Fates, continues, gains, links, loses }
 import ./groups { Group, Side, count_from, count_to, find_groups, once_if, uncovered_codes }
 import ./partition { Place }
@@ -58,6 +59,15 @@ pub fn History.add_edition(edit self, name: Str, codes: [Text], fates: [(Text, F
   revision = Revision.new(@latest_codes(), codes, fates)
   @names.add(name)
   @revisions.push(revision)
+}
+
+// Adds the next edition, given the fates of the codes that changed and the codes that are wholly
+// new. Every other code of the latest edition continues as itself, so no fate may lead to it. The
+// edition lists those codes first, then the ones that the fates lead to, and then the new ones.
+pub fn History.add_changes(edit self, name: Str, fates: [(Text, Fate)] = [], new_codes: [Text] = [])
+    fails Refusal {
+  full = state_in_full(@latest_list(), fates, new_codes)
+  @add_edition(name, full.codes, full.fates)
 }
 
 // The names of the editions, oldest first.
@@ -442,6 +452,12 @@ fn History.latest_codes(self) -> Set<Text> {
 
   latest = @revisions.last() else return Set()
   latest.codes()
+}
+
+// The latest edition's codes, in the order that they were listed.
+fn History.latest_list(self) -> List<Text> {
+  latest = @revisions.last() else return []
+  latest.backward.keys()
 }
 
 // The claims above are written in terms of these definitions.

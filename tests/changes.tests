@@ -1,0 +1,127 @@
+import editions { EditionMap, Entry, Fate, Group, History }
+
+fn starting_with(name: Str, codes: [Text]) -> History {
+  var history = History.new()
+  history.add_edition(name, codes)
+  history
+}
+
+fn redrawn() -> History {
+  var history = starting_with("2010", ["A", "B", "C", "D", "E"])
+  history.add_changes(
+    "2020",
+    [("D", :merged("M")), ("B", :split(["B2", "B1"])), ("C", :merged("M"))],
+    ["N"],
+  )
+  history
+}
+
+fn translated(history: History, edition: Str, code: Str, into: Str) -> List<Text> {
+  history.translate(edition, code, into).map(found => "{found.code} {found.relation.name}")
+}
+
+test "an edition lists the codes that carry on, then those that fates lead to, then new ones" {
+  history = redrawn()
+  expect history.codes("2020") == ["A", "E", "M", "B2", "B1", "N"]
+  expect history.comparable_groups("2010", "2020") == [
+    Group { from: ["A"], to: ["A"], coverage: :same },
+    Group { from: ["B"], to: ["B2", "B1"], coverage: :same },
+    Group { from: ["C", "D"], to: ["M"], coverage: :same },
+    Group { from: ["E"], to: ["E"], coverage: :same },
+    Group { from: [], to: ["N"], coverage: :gained },
+  ]
+}
+
+test "with no changes, every code is an exact match for itself" {
+  var history = redrawn()
+  history.add_changes("2021")
+  expect history.codes("2021") == ["A", "E", "M", "B2", "B1", "N"]
+  for code in history.codes("2021") {
+    expect translated(history, "2021", code, "2020") == ["{code} exact"]
+  }
+
+  expect translated(history, "2010", "B", "2021") == ["B2 overlapping", "B1 overlapping"]
+}
+
+test "a code that has carried on can be renamed or ended later" {
+  var history = redrawn()
+  history.add_changes("2021")
+  history.add_changes("2022", [("A", :continued("Z")), ("N", :ended)])
+  expect history.codes("2022") == ["E", "M", "B2", "B1", "Z"]
+  expect translated(history, "2010", "A", "2022") == ["Z exact"]
+  expect translated(history, "2010", "E", "2022") == ["E exact"]
+  expect translated(history, "2021", "N", "2022") == []
+}
+
+test "a value stays under its own edition, though its code carries on" {
+  var map = EditionMap<Int>.new(starting_with("1", ["A", "B", "C"]))
+  for (code, value) in [("A", 10), ("B", 20), ("C", 5)] { map.put("1", code, value) }
+  expect map.add_changes("2", [("Q", :ended)]) fails :unknown_source("Q")
+  map.add_changes("2", [("B", :merged("D")), ("C", :merged("D"))])
+  expect map.get("2", "A") is none
+  expect map.lookup("2", "A")
+    == [Entry<Int> { edition: "1", code: "A", relation: :exact, value: 10 }]
+
+  map.put("2", "A", 12)
+  map.put("2", "D", 24)
+  rows = map.totals(["1", "2"], value => value)
+  expect rows.map(row => row.group.editions.map(members => members.codes))
+    == [[["A"], ["A"]], [["B", "C"], ["D"]]]
+  expect rows.map(row => row.totals) == [[:sum(10), :sum(12)], [:sum(25), :sum(24)]]
+  expect rows.map(row => row.changes) == [[2], [-1]]
+}
+
+test "the first edition can be added by its changes, and the two ways can be mixed" {
+  var history = History.new()
+  expect history.add_changes("1", [("X", :ended)]) fails :unknown_source("X")
+  history.add_changes("1", new_codes: ["X", "Y"])
+  expect history.codes("1") == ["X", "Y"]
+  history.add_edition("2", ["Y", "X"], [("X", :continued("X")), ("Y", :continued("Y"))])
+  history.add_changes("3", new_codes: ["W", "V"])
+  expect history.codes("3") == ["Y", "X", "W", "V"]
+}
+
+test "a mistake in the changes is refused with its reason" {
+  var history = starting_with("1", ["A", "B"])
+  expect history.add_changes("1") fails :duplicate_edition("1")
+  expect history.add_changes("2", [("Q", :ended)]) fails :unknown_source("Q")
+  expect history.add_changes("2", [("A", :ended), ("A", :merged("M"))]) fails :duplicate_fate("A")
+  expect history.add_changes("2", [("A", :split([]))]) fails :invalid_split("A")
+  expect history.add_changes("2", [("A", :split(["P", "P"]))]) fails :invalid_split("A")
+  expect history.add_changes("2", new_codes: ["N", "N"]) fails :duplicate_code("N")
+  expect history.add_edition("2", ["A", "B"], [("A", :continued("A"))]) fails :unaccounted(["B"])
+  expect history.editions() == ["1"]
+}
+
+test "a code that carries on can't take ground from another" {
+  var history = starting_with("1", ["A", "B"])
+  fate: Fate = each(:continued("A"), :merged("A"), :split(["A", "B"]))
+  expect history.add_changes("2", [("B", fate)]) fails :shared_continuation("A")
+}
+
+test "a code absorbs another by merging into itself" {
+  var history = starting_with("1", ["A", "B", "C"])
+  history.add_changes("2", [("B", :merged("A")), ("A", :merged("A"))])
+  expect history.codes("2") == ["C", "A"]
+  expect translated(history, "2", "A", "1") == ["A overlapping", "B overlapping"]
+}
+
+test "a code isn't new if it carries on, or if a fate leads to it" {
+  var history = starting_with("1", ["A", "B"])
+  expect history.add_changes("2", new_codes: ["A"]) fails :duplicate_code("A")
+  expect history.add_changes("2", [("A", :merged("N"))], ["N"]) fails :duplicate_code("N")
+}
+
+test "a new code can reuse the spelling of one that has a fate" {
+  var history = starting_with("1", ["A", "B"])
+  fate: Fate = each(:ended, :continued("Z"))
+  history.add_changes("2", [("A", fate)], ["A"])
+  expect translated(history, "2", "A", "1") == []
+}
+
+test "a code that's said to continue as itself is listed after those that carry on" {
+  var history = starting_with("1", ["A", "B"])
+  history.add_changes("2", [("A", :continued("A"))])
+  expect history.codes("2") == ["B", "A"]
+  expect translated(history, "1", "A", "2") == ["A exact"]
+}
