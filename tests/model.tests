@@ -489,3 +489,56 @@ test "totals agree with the model, or fail with a figure that won't fit" (
   expect overflows == []
   expect rows == expected
 }
+
+fn Edition.changed(self) -> List<(Text, Fate)> {
+  @fates.filter(((code, fate)) => fate != :continued(code))
+}
+
+fn Edition.new_codes(self) -> List<Text> {
+  @codes.filter(code => not @fates.any(((_, fate)) => heirs(fate).has(code)))
+}
+
+// The edition's codes, in the order that it has to list them if it's added by its changes.
+fn Edition.listed_by_changes(self, earlier: [Text]) -> List<Text> {
+  var codes = earlier.filter(code => @fate_of(code) == :continued(code))
+  for (_, fate) in @changed() {
+    for heir in heirs(fate) {
+      if heir is some(code) { codes.push_unique(code) }
+    }
+  }
+
+  codes + @new_codes()
+}
+
+test "editions give the model's answers, whether they're added in full or by their changes" (
+  drafts: Drafts,
+  seed: u64,
+) {
+  var rng = random.new(seed), model = Model([]), mixed = model.history()
+  for at, draft in drafts {
+    var edition = draft.edition_after(model.editions[at].codes)
+    rng.shuffle(edit edition.fates)
+    if rng.chance(0.75) {
+      edition.codes = edition.listed_by_changes(model.editions[at].codes)
+      mixed.add_changes("{at + 1}", edition.changed(), edition.new_codes())
+    } else {
+      mixed.add_edition("{at + 1}", edition.codes, edition.fates)
+    }
+
+    model.add(edition)
+  }
+
+  names = model.random_names(edit rng)
+  for history in [mixed, model.history()] {
+    expect history.series(names) == model.series(names)
+    for start, edition in model.editions {
+      expect history.codes("{start}") == edition.codes
+      for end in 0..model.editions.size {
+        expect history.comparable_groups("{start}", "{end}") == model.groups(start, end)
+        for code in edition.codes {
+          expect history.translate("{start}", code, "{end}") == model.translate(start, code, end)
+        }
+      }
+    }
+  }
+}

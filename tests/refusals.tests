@@ -55,3 +55,49 @@ test "a refusal names a mistake that was made, however many there are" (
   history.add_edition("1", earlier)
   history.add_edition("2", codes, fates) catch refusal { expect is_true(refusal, codes, fates) }
 }
+
+// Every reason there is to refuse these changes.
+fn mistakes(fates: [(Text, Fate)], new_codes: [Text]) -> List<Refusal> {
+  sources = fates.map(((source, _)) => source)
+  targets = fates.flat_map(((_, fate)) => fate.targets())
+  unchanged = earlier.filter(code => not sources.has(code))
+  var found = List<Refusal>()
+  for (source, fate) in fates {
+    if not earlier.has(source) { found.push(:unknown_source(source)) }
+    if repeats(sources, source) { found.push(:duplicate_fate(source)) }
+    if is_bad_split(fate) { found.push(:invalid_split(source)) }
+    if fate is :continued(code) and repeats(targets, code) {
+      found.push(:shared_continuation(code))
+    }
+  }
+
+  for code in targets {
+    if unchanged.has(code) { found.push(:shared_continuation(code)) }
+  }
+
+  for code in new_codes {
+    if repeats(unchanged + targets + new_codes, code) { found.push(:duplicate_code(code)) }
+  }
+
+  found
+}
+
+test "changes are refused just when they have a mistake, and the refusal names one" (
+  choices: [(Letter, Choice)?; 3],
+  letters: [Letter?; 2],
+) {
+  var fates = List<(Text, Fate)>()
+  for given in choices {
+    if given is some((letter, choice)) { fates.push((letter.name, choice.fate())) }
+  }
+
+  new_codes: List<Text> = letters.filter_map(letter => letter?.name)
+  var history = History.new()
+  history.add_edition("1", earlier)
+  history.add_changes("2", fates, new_codes) catch refusal {
+    expect mistakes(fates, new_codes).has(refusal)
+    return
+  }
+
+  expect mistakes(fates, new_codes) == []
+}
