@@ -135,6 +135,21 @@ fn totals_through_sectors(count: Size) {
   confirm_totals(history, history.editions(), 10)
 }
 
+// Each edition splits another tenth of the first one's codes, and adds as many new ones.
+fn editions_by_changes(count: Size) {
+  codes = numbered(count)
+  var history = History.new()
+  history.add_changes("first", new_codes: codes)
+  for digit in numbered(10) {
+    divided = codes.filter(code => code.ends_with(digit))
+    fates = divided.map(code => (code, Fate.split(["{code} east", "{code} west"])))
+    history.add_changes(digit, fates, divided.map(code => "{code} new"))
+  }
+
+  confirm(history.codes("9").size == 3 * count, "two parts and a new code for each first one")
+  confirm(history.comparable_groups("first", "9").size == 2 * count, "the parts to share a group")
+}
+
 // Each shape takes a second or two, and would take minutes in quadratic time.
 const time_limit = 30s
 
@@ -153,5 +168,6 @@ fn main() {
   timed("totals of 11 editions in one group", () => totals_of_one_group(100_000))
   timed("totals of 11 editions in 100,000 groups", () => totals_of_many_groups(100_000))
   timed("totals of 11 editions, through ten sectors", () => totals_through_sectors(100_000))
+  timed("11 editions by their changes", () => editions_by_changes(100_000))
   timed("100,000 editions", () => long_history(100_000))
 }
