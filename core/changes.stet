@@ -1,17 +1,134 @@
 // Writes out in full an edition that was given by its changes alone.
+
+part proofs/changes
+
 import ./fate { Fate }
+import ./revision { accounts_for, fits, is_well_formed }
 
 // An edition's whole list of codes, and a fate for every code of the edition before.
 pub data FullEdition { codes: List<Text>, fates: List<(Text, Fate)> }
 
 // Continues each earlier code that has no fate as itself. Mistakes are kept, so that the edition is
 // refused for them. For example, a code that's wrongly given as new ends up listed twice.
-pub fn state_in_full(earlier: [Text], changed: [(Text, Fate)], new_codes: [Text]) -> FullEdition {
+pub fn state_in_full(
+  earlier: Set<Text>,
+  changed: [(Text, Fate)],
+  new_codes: [Text],
+) -> FullEdition {
+  claim are_all_fates(result.fates, earlier, changed)
+  claim are_all_codes(result.codes, earlier, changed, new_codes)
+  claim (accounts_for(result.fates, earlier) and fits(result.fates, result.codes))
+    == (are_consistent(changed, earlier) and are_new(new_codes, earlier, changed))
+
+  unchanged = unchanged_codes(earlier, changed)
+  codes = list_codes(unchanged, changed, new_codes)
+  fates = list_fates(unchanged, changed)
+  proof mistakes_are_kept(codes, fates, earlier, changed, new_codes)
+  FullEdition { codes, fates }
+}
+
+fn unchanged_codes(earlier: Set<Text>, changed: [(Text, Fate)]) -> List<Text> {
+  claim every code: Text { result.has(code) == carries_on(code, earlier, changed) }
+  claim result.all_distinct(code => code)
+
   sources = Set<Text>.of(changed.map(((source, _)) => source))
-  unchanged = earlier.filter(code => not sources.has(code))
-  targets = changed.flat_map(((_, fate)) => fate.targets())
-  FullEdition {
-    codes: Set.of(unchanged + targets).into_list() + new_codes,
-    fates: unchanged.map(code => (code, Fate.continued(code))) + changed,
+  earlier.keys().filter(code => not sources.has(code))
+}
+
+fn list_codes(unchanged: [Text], changed: [(Text, Fate)], new_codes: [Text]) -> List<Text> {
+  claim every code: Text {
+    result.has(code) == (unchanged.has(code) or is_target(code, changed) or new_codes.has(code))
   }
+
+  claim result.all_distinct(code => code)
+    == (new_codes.all_distinct(code => code)
+      and every code in new_codes { not unchanged.has(code) and not is_target(code, changed) })
+
+  // An unchanged code is listed once even if a fate leads to it, so the refusal blames that fate.
+  var inherited = Set.of(unchanged)
+  for at, (_, fate) in changed {
+    invariant every code: Text {
+      inherited.has(code) == (unchanged.has(code) or is_target(code, changed[..at]))
+    }
+
+    inherited.extend(fate.targets())
+  }
+
+  proof distinct_join(inherited.keys(), new_codes, code => code)
+  inherited.into_list() + new_codes
+}
+
+fn list_fates(unchanged: [Text], changed: [(Text, Fate)]) -> List<(Text, Fate)> {
+  claim every stated in changed { result.has(stated) }
+  claim every code in unchanged { result.has((code, Fate.continued(code))) }
+  claim every (code, fate) in result {
+    changed.has((code, fate)) or (unchanged.has(code) and fate == :continued(code))
+  }
+
+  claim if unchanged.all_distinct(code => code)
+      and every (source, _) in changed { not unchanged.has(source) } {
+    result.all_distinct(((source, _)) => source) == changed.all_distinct(((source, _)) => source)
+  }
+
+  continued = unchanged.map(code => (code, Fate.continued(code)))
+  proof distinct_join(continued, changed, ((source, _)) => source)
+  continued + changed
+}
+
+// Whether these are just the changed fates, and one that continues each other code as itself.
+pub spec fn are_all_fates(
+  fates: [(Text, Fate)],
+  earlier: Set<Text>,
+  changed: [(Text, Fate)],
+) -> Bool {
+  (every stated in changed { fates.has(stated) })
+    and (every code: Text {
+      if carries_on(code, earlier, changed) { fates.has((code, Fate.continued(code))) }
+    })
+    and every (code, fate) in fates {
+      changed.has((code, fate)) or (carries_on(code, earlier, changed) and fate == :continued(code))
+    }
+}
+
+// Whether these are just the codes that carry on, that a fate leads to, or that are new.
+pub spec fn are_all_codes(
+  codes: [Text],
+  earlier: Set<Text>,
+  changed: [(Text, Fate)],
+  new_codes: [Text],
+) -> Bool {
+  every code: Text {
+    codes.has(code)
+      == (carries_on(code, earlier, changed) or is_target(code, changed) or new_codes.has(code))
+  }
+}
+
+// Only earlier codes have fates, one each and well formed. None leads to a code that carries on, or
+// to one that continues another.
+pub spec fn are_consistent(changed: [(Text, Fate)], earlier: Set<Text>) -> Bool {
+  changed.all_distinct(((source, _)) => source)
+    and (every (source, fate) in changed { earlier.has(source) and is_well_formed(fate) })
+    and (every code: Text {
+      not (carries_on(code, earlier, changed) and is_target(code, changed))
+    })
+    and every (source, fate) in changed {
+      every (other, other_fate) in changed {
+        if fate is :continued(target) and other_fate.leads_to(target) { other == source }
+      }
+    }
+}
+
+// The codes differ, none of them carries on, and no fate leads to any.
+pub spec fn are_new(codes: [Text], earlier: Set<Text>, changed: [(Text, Fate)]) -> Bool {
+  codes.all_distinct(code => code) and every code in codes {
+    not carries_on(code, earlier, changed) and not is_target(code, changed)
+  }
+}
+
+pub spec fn carries_on(code: Text, earlier: Set<Text>, changed: [(Text, Fate)]) -> Bool {
+  earlier.has(code) and every (source, _) in changed { source != code }
+}
+
+spec fn is_target(code: Text, changed: [(Text, Fate)]) -> Bool {
+  any (_, fate) in changed { fate.leads_to(code) }
 }

@@ -53,6 +53,17 @@ pub fn EditionMap.add_changes(
   fates: [(Text, Fate)] = [],
   new_codes: [Text] = [],
 ) fails Refusal {
+  claim succeeds == (old @history).accepts_changes(name, fates, new_codes)
+  claim if succeeds {
+    @history.extends_by_changes(old @history, name, fates, new_codes)
+  } else {
+    identical(self, old self)
+  }
+
+  claim every edition: Text, code: Text {
+    identical(@stored(edition, code), (old self).stored(edition, code))
+  }
+
   @history.add_changes(name, fates, new_codes)
   @values.push(Map())
 }

@@ -2,7 +2,9 @@
 
 part proofs/ground, proofs/history, proofs/links
 
-import ./changes { state_in_full }
+import ./changes {
+  are_all_codes, are_all_fates, are_consistent, are_new, carries_on, state_in_full,
+}
 import ./fate { Fate, Fates, continues, gains, links, loses }
 import ./groups { Group, Side, count_from, count_to, find_groups, once_if, uncovered_codes }
 import ./partition { Place }
@@ -66,7 +68,16 @@ pub fn History.add_edition(edit self, name: Str, codes: [Text], fates: [(Text, F
 // edition lists those codes first, then the ones that the fates lead to, and then the new ones.
 pub fn History.add_changes(edit self, name: Str, fates: [(Text, Fate)] = [], new_codes: [Text] = [])
     fails Refusal {
-  full = state_in_full(@latest_list(), fates, new_codes)
+  claim succeeds == (old self).accepts_changes(name, fates, new_codes)
+  claim if succeeds {
+    @extends_by_changes(old self, name, fates, new_codes)
+  } else {
+    identical(self, old self)
+  }
+
+  claim if succeeds { @editions() == (old self).editions() + [name] }
+
+  full = state_in_full(@latest_codes(), fates, new_codes)
   @add_edition(name, full.codes, full.fates)
 }
 
@@ -445,6 +456,7 @@ fn History.matches(self, at: Int, reached: Trace) -> List<Match> {
   codes.map(code => Match { edition: @names.key_at(at), code, relation: reached.relation })
 }
 
+// The latest edition's codes, in the order that they were listed.
 fn History.latest_codes(self) -> Set<Text> {
   claim every code: Text {
     result.has(code) == (@revisions.last() is some(newest) and newest.backward.has(code))
@@ -452,12 +464,6 @@ fn History.latest_codes(self) -> Set<Text> {
 
   latest = @revisions.last() else return Set()
   latest.codes()
-}
-
-// The latest edition's codes, in the order that they were listed.
-fn History.latest_list(self) -> List<Text> {
-  latest = @revisions.last() else return []
-  latest.backward.keys()
 }
 
 // The claims above are written in terms of these definitions.
@@ -479,6 +485,34 @@ pub spec fn History.extends(
     and identical(@revisions[..@revisions.size - 1], before.revisions)
     and added.backward.keys() == codes
     and every (code, fate) in fates { added.forward.get(code) == fate }
+}
+
+pub spec fn History.accepts_changes(
+  self,
+  name: Text,
+  fates: [(Text, Fate)],
+  new_codes: [Text],
+) -> Bool {
+  not @names.has(name)
+    and are_consistent(fates, @latest_codes())
+    and are_new(new_codes, @latest_codes(), fates)
+}
+
+// Whether this is the history `before` with one more edition, which has just these changes.
+pub spec fn History.extends_by_changes(
+  self,
+  before: History,
+  name: Text,
+  fates: [(Text, Fate)],
+  new_codes: [Text],
+) -> Bool {
+  added = @revisions.last() else return false
+  earlier = before.latest_codes()
+  @extends(before, name, added.backward.keys(), fates)
+    and are_all_codes(added.backward.keys(), earlier, fates, new_codes)
+    and every code: Text {
+      if carries_on(code, earlier, fates) { continues(added.forward, code, code) }
+    }
 }
 
 // Whether a chain of stated fates joins a code of the edition at `start` to one of that at `end`.

@@ -314,7 +314,7 @@ pub spec fn fits(stated: [(Text, Fate)], codes: [Text]) -> Bool {
     }
 }
 
-spec fn is_well_formed(fate: Fate) -> Bool {
+pub spec fn is_well_formed(fate: Fate) -> Bool {
   if fate is :split(parts) { parts.size > 0 and parts.all_distinct(part => part) } else { true }
 }
 
