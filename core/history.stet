@@ -484,6 +484,7 @@ pub spec fn History.extends(
   @names.keys() == before.names.keys() + [name]
     and identical(@revisions[..@revisions.size - 1], before.revisions)
     and added.backward.keys() == codes
+    and (every code, _ in added.forward { before.latest_codes().has(code) })
     and every (code, fate) in fates { added.forward.get(code) == fate }
 }
 
