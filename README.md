@@ -168,7 +168,7 @@ Where the proofs stop:
   a split left out one of its parts. Fates don't say which ground went where, so after a merge and
   then a split, a group may be larger than someone who knew the ground would make it.
 - The proofs about `EditionMap` are for Int values, which `totals` takes as they are.
-  slow/importer.sh also proves that it doesn't panic with Text or a record. Those about translations,
+  test/importer.sh also proves that it doesn't panic with Text or a record. Those about translations,
   groups and series don't depend on the values.
 
 ## What's only tested

@@ -147,7 +147,7 @@ fn label_targets(codes: Set<Text>, carried: Labels, roots: [Size]) -> Labels {
 }
 
 // Numbers the `from` codes and carries those numbers to the `to` codes. Taking the numbers as an
-// argument would need a `proved require` on them, which fails slow/importer.sh.
+// argument would need a `proved require` on them, which fails test/importer.sh.
 fn carry_along(from: Side, to: Side) -> Journey {
   proved require are_opposite(from, to)
   claim is_numbering(result.numbers, from.codes)

@@ -1,6 +1,7 @@
 #!/bin/sh
 # Adds the package to a new project whose program must not panic. An importer proves that for
 # itself, so it can fail there even though the package's own proofs pass.
+# test/importer.sh runs this too, without its slowest part.
 set -eu
 
 package=$PWD
@@ -19,6 +20,7 @@ data Census { people: Int, towns: List<Text> }
 
 fn use_history(edit history: History, edition: Str, code: Str) {
   history.add_edition(edition, [code], [(code, :split([code]))])
+  history.add_changes(code, [(code, :split([code]))], [edition])
   _ = history.editions()
   _ = history.codes(edition)
   _ = history.translate(edition, code, code)
@@ -36,6 +38,7 @@ fn use_map<V: Owned + Copy>(
 ) {
   var map = EditionMap<V>.new(history)
   map.add_edition(edition, [code])
+  map.add_changes(code, [(code, :split([code]))], [edition])
   map.put(edition, code, value)
   _ = map.get(edition, code)
   _ = map.lookup(edition, code)
