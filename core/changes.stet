@@ -1,7 +1,4 @@
 // Writes out in full an edition that was given by its changes alone.
-
-part proofs/changes
-
 import ./fate { Fate }
 import ./revision { accounts_for, fits, is_well_formed }
 
@@ -21,10 +18,10 @@ pub fn state_in_full(
     == (are_consistent(changed, earlier) and are_new(new_codes, earlier, changed))
 
   unchanged = unchanged_codes(earlier, changed)
-  codes = list_codes(unchanged, changed, new_codes)
-  fates = list_fates(unchanged, changed)
-  proof mistakes_are_kept(codes, fates, earlier, changed, new_codes)
-  FullEdition { codes, fates }
+  FullEdition {
+    codes: list_codes(unchanged, changed, new_codes),
+    fates: list_fates(unchanged, changed),
+  }
 }
 
 fn unchanged_codes(earlier: Set<Text>, changed: [(Text, Fate)]) -> List<Text> {
@@ -54,7 +51,6 @@ fn list_codes(unchanged: [Text], changed: [(Text, Fate)], new_codes: [Text]) -> 
     inherited.extend(fate.targets())
   }
 
-  proof distinct_join(inherited.keys(), new_codes, code => code)
   inherited.into_list() + new_codes
 }
 
@@ -70,9 +66,7 @@ fn list_fates(unchanged: [Text], changed: [(Text, Fate)]) -> List<(Text, Fate)> 
     result.all_distinct(((source, _)) => source) == changed.all_distinct(((source, _)) => source)
   }
 
-  continued = unchanged.map(code => (code, Fate.continued(code)))
-  proof distinct_join(continued, changed, ((source, _)) => source)
-  continued + changed
+  unchanged.map(code => (code, Fate.continued(code))) + changed
 }
 
 // Whether these are just the changed fates, and one that continues each other code as itself.

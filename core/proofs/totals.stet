@@ -76,9 +76,9 @@ proof fn rows_add_up(
   claim rows.sum(row => row.sum_at(at)) == whole.sum(number_of)
 
   joined_sum(rows, at, number_of)
-  prove is_permutation(joined(rows, at), whole)
 
   // The rows only put the codes in another order, which doesn't change their sum.
+  prove is_permutation(joined(rows, at), whole)
   permutation_sum(joined(rows, at), whole, number_of)
 }
 
