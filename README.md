@@ -3,8 +3,8 @@ A Stet package for code lists, such as product categories or districts, whose co
 split and merged between editions. Store values under the codes of their day, look them up from any
 other edition, and compare the totals of groups of codes across any series of editions.
 
-Add it with `stet add PATH/TO/THIS/FOLDER local/editions`. The first time, that takes about a
-minute, since it proves that the package can't panic.
+Add it with `stet add PATH/TO/THIS/FOLDER local/editions`. The first time, that takes a little
+over a minute, since it proves that the package can't panic.
 
 ```stet
 import local/editions { EditionMap }
@@ -56,8 +56,31 @@ with several sources that also gains ground, and a part of a split that also gai
 state the loss as a one-part split, or the gain as a lone merge. Otherwise that loss or gain goes
 unmarked, and the group may be `:same` when it isn't.
 
-An unchanged code needs a fate too, since its spelling may have been reused. For many of them, write
-`unchanged.map(code => (code, Fate.continued(code)))`.
+`add_edition` needs a fate for an unchanged code too, since its spelling may have been reused.
+
+## Adding just the changes
+To say that the rest is unchanged, use `add_changes`. Give it the fates of the codes that changed,
+and the codes that are wholly new. Either list can be left out. The two ways can be mixed in one
+history. With the sales above:
+
+```stet
+sales.add_changes("2030", [("drinks", :split(["hot", "cold"]))], new_codes: ["games"])
+Console.print(sales.history.codes("2030").join(" "))
+```
+```text
+fresh snacks apps hot cold games
+```
+The codes that have no fate carry on, and come first, in their old order. Next come those that the
+fates lead to, in the order that they first do, and then the new ones. Values stay under their own
+editions, so a code that carries on has none in the new edition until you store one.
+
+- **A code that takes ground from another has changed too.** If A absorbs B, give both
+  `("B", :merged("A"))` and `("A", :merged("A"))`. A fate that leads to a code that carries on is
+  refused as a `:shared_continuation`.
+- **A code isn't new if it carries on, or if a fate leads to it.** Giving it as new is refused as a
+  `:duplicate_code`. To reuse a spelling, give the old code a fate, such as `:ended`.
+
+An edition takes about as much time and memory this way as it does in full, however little changed.
 
 ## Calls
 A `History` holds editions alone. An `EditionMap<V>` holds values too, and has its own `history`.
@@ -66,6 +89,7 @@ A `History` holds editions alone. An `EditionMap<V>` holds values too, and has i
 |-|-|
 | `History.new()`, `EditionMap<V>.new(history)` | Makes one. The map's history can be left out. |
 | `add_edition(name, codes, fates)` | Adds an edition to either, or fails with a `Refusal` that says why. |
+| `add_changes(name, fates, new_codes)` | Does that from the edition's changes alone. |
 | `history.editions()`, `history.codes(edition)` | Lists them, in the order they were given. |
 | `history.translate(edition, code, into)` | Lists the related codes of an earlier or later edition. |
 | `history.related(edition, code)` | Does that for every edition. |
@@ -136,6 +160,12 @@ These hold for every call that returns or fails. They rely on the claims of Stet
 - An edition is accepted exactly when its name is new, every earlier code has one fate, no other
   code has any, and its list and fates are consistent. It's then recorded as stated, and
   `editions()` and `codes()` list it. A refused edition changes nothing.
+- Changes are accepted exactly when the name is new, only earlier codes have fates, those are one
+  each and consistent, none leads to a code that carries on, and the new codes differ and really are
+  new. The edition then lists just the codes that carry on, that a fate leads to, or that are new.
+  Refused changes change nothing.
+- That edition is recorded with the same fates as when it's stated in full, so the same codes are
+  related, exact, lost and gained. A code that's given no fate is an exact match for itself.
 - A translation has just the codes that a chain of stated fates leads to, however they're spelled,
   once each and in order. So a code that ended is related to nothing in any later edition.
 - A match is exact just when every fate in its chain is `:continued`, and then no other code of that
@@ -175,6 +205,8 @@ Where the proofs stop:
 - The order of groups, and of the codes within one, and so that a series of two editions lists just
   what `comparable_groups` does. tests/model.tests compares groups, series and translations with a
   model of the ground itself, on generated histories of a few codes and of dozens.
+- The order in which `add_changes` lists an edition's codes, and that its groups are in the same
+  order as when it's stated in full. The model checks both, on histories that mix the two ways.
 - Which `Refusal`, `Unknown` or `Overflow` a call fails with, and its message.
 - The answers of maps of Text values, and the totals of records.
 - How long calls take. test/large.stet gives each of its large histories 30 seconds.
