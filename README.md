@@ -157,15 +157,17 @@ every named edition, so if no code ever lasts, their 1,100,000 groups take five 
 
 ## What's proved
 These hold for every call that returns or fails. They rely on the claims of Stet's own libraries.
-- An edition is accepted exactly when its name is new, every earlier code has one fate, no other
-  code has any, and its list and fates are consistent. It's then recorded as stated, and
-  `editions()` and `codes()` list it. A refused edition changes nothing.
-- Changes are accepted exactly when the name is new, only earlier codes have fates, those are one
-  each and consistent, none leads to a code that carries on, and the new codes differ and really are
-  new. The edition then lists just the codes that carry on, that a fate leads to, or that are new.
-  Refused changes change nothing.
+- `add_edition` accepts an edition exactly when its name is new, it lists no code twice, each code of
+  the edition before has one fate, no other code has any, and the fates are valid. Valid fates lead
+  only to listed codes, each split has at least one part and repeats none, and no second fate leads
+  to the code that a `:continued` names.
+- An accepted edition is recorded as stated, and `editions()` and `codes()` list it. A refused one
+  changes nothing, whichever way it was given.
+- `add_changes` makes an edition of just the codes that carry on, that a fate leads to, or that you
+  give as new. It's accepted exactly when that edition would be in full, and the new codes differ and
+  really are new.
 - That edition is recorded with the same fates as when it's stated in full, so the same codes are
-  related, exact, lost and gained. A code that's given no fate is an exact match for itself.
+  related, exact, lost and gained. A code that carries on is an exact match for itself.
 - A translation has just the codes that a chain of stated fates leads to, however they're spelled,
   once each and in order. So a code that ended is related to nothing in any later edition.
 - A match is exact just when every fate in its chain is `:continued`, and then no other code of that
@@ -194,12 +196,15 @@ These hold for every call that returns or fails. They rely on the claims of Stet
   Your own program can say `must not panic`.
 
 Where the proofs stop:
-- They take your fates as true, and hold however the ground moved within them. Nothing can tell that
-  a split left out one of its parts. Fates don't say which ground went where, so after a merge and
-  then a split, a group may be larger than someone who knew the ground would make it.
-- The proofs about `EditionMap` are for Int values, which `totals` takes as they are.
-  test/importer.sh also proves that it doesn't panic with Text or a record. Those about translations,
-  groups and series don't depend on the values.
+- **What they say about ground holds only if your fates tell the whole story.** A split into several
+  parts is taken to lose nothing. A part of a split, or a code with several sources, is taken to gain
+  nothing new. In `add_changes`, a code whose fate you forget is taken as unchanged. If any of that
+  is untrue, a match may be `:exact`, a group `:same` or a change given, though the ground differs.
+- Fates don't say which ground went where, so after a merge and then a split, a group may be larger
+  than someone who knew the ground would make it.
+- A map's answers are proved for Int values, and its totals for the function `value => value`. That
+  it doesn't panic is also proved for Text and for a record, by test/importer.sh. The proofs about
+  translations, groups and series don't depend on the values.
 
 ## What's only tested
 - The order of groups, and of the codes within one, and so that a series of two editions lists just
