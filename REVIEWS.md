@@ -36,3 +36,44 @@ README.md or NOTES.md gives the rule behind each of these, but they could hurt a
 5. **A small change costs a whole edition's memory.** 240 monthly editions of 36,000 codes, with two
    fates each, take 2.7 GB before any value is stored, and 6 GB to total across them all. Is that
    enough, now that such editions are easy to add?
+
+## 2027-01-08, of 678c797
+No bug found. The code is the same as in the review above, so I looked where that one didn't.
+
+### What I tried
+All of it ran in a new project that added the package by `stet add`.
+- **As an importer:** `stet prove deps` passes. A program under `must not panic` is proved, and gives
+  the right answers, with values that can't be copied, floats, and a function for `totals` that has
+  state of its own. A map of maps keeps its own copies, and 32 tasks that read one map all agree.
+  Using an internal call or module, or a value from `get` after a `put`, doesn't compile.
+- **Rules that meet:** an edition in between with totals, a series that grows by an edition, the same
+  changes given twice, ground that's gained and then lost, and a map's answers passed back into it.
+- **Order and size:** 300,000 codes that each give ground to the next form one group, with either
+  list sorted, reversed or shuffled (1 to 2 s). 50,000 codes of 2 KB each take 2 s. Values of 800 KB
+  don't slow `get`, `totals` or adding an edition. README.md's figures for 1,100,000 groups hold.
+
+### For the owner to decide
+None of these breaks a stated rule, but each could hurt a user.
+1. **Translating every old record takes time that's quadratic in the editions.** List 1,600 codes,
+   rename one in each edition, and translate every code of every edition into the latest. That takes
+   0.02 s for 20 editions, 6 s for 240, and 323 s for 1,095, as with three years of daily editions.
+   One `series` over those 1,095 takes 3 s. I don't call it a bug, since README.md says that a call's
+   time grows with the editions on its way, and these average 0.2 ms. Should such histories be fast?
+2. **A misspelled target isn't noticed by `add_changes`.** A, B and C have 10 each, and merge into M,
+   which has 30. I write C's target as "M ", with a space. That becomes a code, and [A B] [M] is
+   `:same` with a change of 10, though nothing grew. `add_edition` refuses a target that isn't listed.
+   The check that the review above asks about, in its first question, would catch this too.
+3. **An edition in between can take away every group's change.** 2010 lists A and B. As README.md
+   advises, I add an edition in which A loses ground, and then 2020, in which A splits. B has 10 in
+   2010 and 20 in 2020. Totaling `history.editions()`, as the demo does, gives no change even for B,
+   since the edition in between has no values. Naming just 2010 and 2020 gives B's change of 10.
+   Should README.md say to leave such an edition out?
+4. **Naming a later edition can take away an earlier change.** A has 10 in 2010 and 20 in 2020, when
+   N is new. Their totals give A a change of 10. In 2030, A and N merge. With all three named, the
+   step from 2010 to 2020 is [A] [A N], `:gained`, and has no change. Should README.md warn of that?
+5. **A group that doesn't exist yet gets a change of 0.** If Z is new in 2030, its step from 2010 to
+   2020 is `:same`, with a change of 0. A caller who counts the groups that held steady, or averages
+   the changes, would count Z too. Should that change be none?
+6. **A history or a map can't be saved.** Neither can be written as JSON or as bytes, and no call
+   gives back the fates that I stated. To have one again after a restart, I have to keep my own record
+   of each edition, and add them all again. Should the package offer a way?
