@@ -24,6 +24,7 @@
 11. An edition that's added by its changes gives every answer that it gives when it's stated in full.
 12. A code of the latest edition that I don't name anywhere in those changes is an exact match for
     itself in the new one.
+13. An edition that's accepted with my list has exactly the codes of that list.
 
 ## Other rules
 - Editions form a single line. One that's been accepted can't be changed or removed.
@@ -33,6 +34,8 @@
   may reuse the spelling of a code that I give a fate, and is then unrelated to that code.
 - Among the changes, I may say that a code continued as itself. It's then listed with the codes that
   my fates lead to, and not with those that carry on.
+- A failure's message puts each name and code in double quotes, just as I gave it. Nothing inside the
+  quotes is escaped.
 - A code that's split and then merged back together is overlapping, and not exact, though its group
   is marked as the same.
 - A code whose ground ended, or is new, is grouped with whatever it does overlap, if anything, and
