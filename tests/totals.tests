@@ -70,6 +70,19 @@ test "only a step that's the same has a change, and no codes add up to 0" {
   expect rows.map(row => row.changes) == [[none, 0], [none, 3], [0, none]]
 }
 
+test "a group has no change before it exists or after it's gone, but one whose values are 0 does" {
+  var history = History.new()
+  history.add_edition("2010", ["A", "E", "T"])
+  history.add_changes("2020", [("T", :ended)])
+  history.add_changes("2030", new_codes: ["Z"])
+  rows = all_totals(filled(history, [[10, 0, 3], [20, 0], [20, 0, 5]]))
+  expect rows.map(row => row.group.editions.map(members => members.codes))
+    == [[["A"], ["A"], ["A"]], [["E"], ["E"], ["E"]], [["T"], [], []], [[], [], ["Z"]]]
+  expect rows[2].group.steps == [:lost, :same] and rows[2].totals == [:sum(3), :sum(0), :sum(0)]
+  expect rows[3].group.steps == [:same, :gained] and rows[3].totals == [:sum(0), :sum(0), :sum(5)]
+  expect rows.map(row => row.changes) == [[10, 0], [0, 0], [none, none], [none, none]]
+}
+
 test "a total or a change that's due and won't fit fails the call" {
   var map = filled(merger(["A", "B", "C"], "D"), [[largest, 1, -1], [0]])
   expect all_totals(map)[0].totals == [:sum(largest), :sum(0)]
