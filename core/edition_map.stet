@@ -186,6 +186,11 @@ pub fn EditionMap.totals(self, editions: [Text], number_of: fn(V) -> Int) -> Lis
     }
   }
 
+  // A group that doesn't exist can't pass for one that held steady.
+  claim if succeeds {
+    every row in result { row.exists_across_changes() }
+  }
+
   // No change comes from a border that moved, or from a code that wasn't counted.
   claim if succeeds {
     every parcel: Parcel {

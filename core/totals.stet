@@ -1,6 +1,6 @@
 // Adds up the values of a series' groups, and compares the totals that cover the same ground.
 import ./groups { Coverage }
-import ./series { EditionCodes, SeriesGroup }
+import ./series { EditionCodes, SeriesGroup, codes_at }
 
 // What a group's codes add up to in one edition.
 pub type Total =
@@ -146,6 +146,15 @@ pub spec fn due_change(steps: [Coverage], totals: [Total], at: Int) -> Int? {
 internal spec fn GroupTotals.has_due_changes(self) -> Bool {
   @changes.size == @group.steps.size
     and every at, change in @changes { change == due_change(@group.steps, @totals, at) }
+}
+
+// Whether the group has codes in both editions of each step that has a change.
+internal spec fn GroupTotals.exists_across_changes(self) -> Bool {
+  every at, change in @changes {
+    if change is not none {
+      codes_at(@group.editions, at).size > 0 and codes_at(@group.editions, at + 1).size > 0
+    }
+  }
 }
 
 internal spec fn GroupTotals.sum_at(self, at: Int) -> Int {

@@ -457,7 +457,9 @@ fn figures(group: SeriesGroup, values: Values, edit overflows: List<Overflow>) -
     }
 
     if at > 0 {
-      is_due = group.steps[at - 1] is :same and (missing[at - 1] + missing[at]).is_empty()
+      is_absent = (group.editions[at - 1].codes + members.codes).is_empty()
+      is_counted = (missing[at - 1] + missing[at]).is_empty()
+      is_due = group.steps[at - 1] is :same and is_counted and not is_absent
       change = if is_due { Int.of(sum - before) } else { none }
       if is_due and change is none { overflows.push(:change(members.edition, members.codes[0])) }
       changes.push(change)
