@@ -25,6 +25,7 @@
 12. A code of the latest edition that I don't name anywhere in those changes is an exact match for
     itself in the new one.
 13. An edition that's accepted with my list has exactly the codes of that list.
+14. A change is given only where the group has codes in both editions.
 
 ## Other rules
 - Editions form a single line. One that's been accepted can't be changed or removed.

@@ -145,7 +145,7 @@ picks the Int to add up from each value, as in `census => census.households`.
 | `group.editions` | For each named edition, its name as `edition`, and the group's `codes` there, if any. |
 | `group.steps` | The coverage from each of those to the next. With no codes in either, it's `:same`. |
 | `row.totals` | For each edition, the `:sum` of the values stored there, or the codes that are `:missing` one. No codes add up to 0. |
-| `row.changes` | For each step, the later total less the earlier. It's none unless the step is `:same` and both totals exist. |
+| `row.changes` | For each step, the later total less the earlier. It's none unless the step is `:same`, the group has codes in both editions, and both totals exist. |
 
 Groups are in the order of the oldest named edition in which they have a code, and then of their
 first code there. If a total or a change that's due won't fit in an Int, `totals` fails with an
@@ -188,8 +188,8 @@ These hold for every call that returns or fails. They rely on the claims of Stet
   smaller. Each step is marked by the same rule as a comparable group, and means the same for ground.
 - `totals` has the groups of that series. A total is the exact sum of the group's values in that very
   edition, or else lists just the codes that have none. A change is given just when its step is
-  `:same` and both totals exist, and is their difference. The call fails just when a name is unknown,
-  or a total or a change that's due won't fit.
+  `:same`, the group has codes in both editions and both totals exist, and is their difference. The
+  call fails just when a name is unknown, or a total or a change that's due won't fit.
 - When every code of a named edition has a value, the groups' totals add up to its whole total.
 - A change is never given between totals that cover different ground, or that leave out a code.
 - No call panics, short of running out of memory or a panic in the function that you give `totals`.

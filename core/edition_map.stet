@@ -282,7 +282,7 @@ spec fn EditionMap.figures_fit(self, group: SeriesGroup, number_of: fn(V) -> Int
     if @due_total(members, number_of) is some(total) { fits_int(total) }
   })
     and every at in 1..group.editions.size {
-      if group.steps.get(at - 1) is some(:same)
+      if group.can_compare(at - 1)
           and @due_total(group.editions[at - 1], number_of) is some(before)
           and @due_total(group.editions[at], number_of) is some(after) {
         fits_int(after - before)

@@ -252,6 +252,13 @@ internal spec fn SeriesGroup.keeps_a_code(self, at: Int) -> Bool {
   }
 }
 
+// Whether a step is the same, and the group has codes in both of its editions.
+internal spec fn SeriesGroup.can_compare(self, at: Int) -> Bool {
+  @steps.get(at) is some(:same)
+    and not codes_at(@editions, at).is_empty()
+    and not codes_at(@editions, at + 1).is_empty()
+}
+
 // Whether `part` has some of a group's codes, but not all.
 internal spec fn SeriesGroup.is_cut_by(self, part: [Place]) -> Bool {
   any first: Place, second: Place {

@@ -1,5 +1,4 @@
 // Adds up the values of a series' groups, and compares the totals that cover the same ground.
-import ./groups { Coverage }
 import ./series { EditionCodes, SeriesGroup, codes_at }
 
 // What a group's codes add up to in one edition.
@@ -15,7 +14,7 @@ pub data GroupTotals {
   // One for each of the group's editions.
   totals: List<Total>,
   // One for each of its steps: the later total less the earlier. It's none unless the step is
-  // `:same` and both totals exist.
+  // `:same`, the group has codes in both editions, and both totals exist.
   changes: List<Int?>,
 }
 
@@ -66,21 +65,24 @@ pub fn add_up<V: Owned>(
 pub fn find_changes(group: SeriesGroup, totals: [Total]) -> List<Int?> fails Overflow {
   claim if can_be_totals_of(group, totals) {
     fails == any at in 0..group.steps.size {
-      due_change(group.steps, totals, at) is some(change) and not fits_int(change)
+      due_change(group, totals, at) is some(change) and not fits_int(change)
     }
   }
 
   claim if succeeds and can_be_totals_of(group, totals) {
     result.size == group.steps.size
-      and every at, change in result { change == due_change(group.steps, totals, at) }
+      and every at, change in result { change == due_change(group, totals, at) }
   }
 
   var changes = List<Int?>()
   for at in 0..group.editions.size - 1 {
+    later = group.editions[at + 1]
     if group.steps.get(at) is some(:same)
+        and not group.editions[at].codes.is_empty()
+        and later.codes.first() is some(first)
         and totals.get(at) is some(:sum(before))
         and totals.get(at + 1) is some(:sum(after)) {
-      changes.push(change_to(group.editions[at + 1], before, after))
+      changes.push(after.checked_sub(before) else fail :change(later.edition, first))
     } else {
       changes.push(none)
     }
@@ -89,18 +91,8 @@ pub fn find_changes(group: SeriesGroup, totals: [Total]) -> List<Int?> fails Ove
   changes
 }
 
-fn change_to(later: EditionCodes, before: Int, after: Int) -> Int fails Overflow {
-  // A step that's the same only ends with no codes if it began with none.
-  first = later.codes.first() else return 0
-  after.checked_sub(before) else fail :change(later.edition, first)
-}
-
 spec fn can_be_totals_of(group: SeriesGroup, totals: [Total]) -> Bool {
-  group.is_well_formed()
-    and totals.size == group.editions.size
-    and every at, members in group.editions {
-      if members.codes.is_empty() { totals[at] is :sum(0) }
-    }
+  group.is_well_formed() and totals.size == group.editions.size
 }
 
 // What these codes' values add up to, however large that is.
@@ -133,8 +125,8 @@ pub spec fn are_counted<V: Owned>(codes: [Text], values: Map<Text, V>) -> Bool {
 pub spec fn fits_int(number: Int) -> Bool { Int.min_value() <= number <= Int.max_value() }
 
 // The change that's due over a step, if any, however large it is.
-pub spec fn due_change(steps: [Coverage], totals: [Total], at: Int) -> Int? {
-  if steps.get(at) is some(:same)
+pub spec fn due_change(group: SeriesGroup, totals: [Total], at: Int) -> Int? {
+  if group.can_compare(at)
       and totals.get(at) is some(:sum(before))
       and totals.get(at + 1) is some(:sum(after)) {
     after - before
@@ -145,7 +137,7 @@ pub spec fn due_change(steps: [Coverage], totals: [Total], at: Int) -> Int? {
 
 internal spec fn GroupTotals.has_due_changes(self) -> Bool {
   @changes.size == @group.steps.size
-    and every at, change in @changes { change == due_change(@group.steps, @totals, at) }
+    and every at, change in @changes { change == due_change(@group, @totals, at) }
 }
 
 // Whether the group has codes in both editions of each step that has a change.

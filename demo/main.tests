@@ -32,7 +32,7 @@ test "the demo compares the censuses, and keeps the two Islands apart" {
 
     2011    Island                90
     2021    none                  0                   lost
-    2031    none                  0                   same    0
+    2031    none                  0                   same
 
     2011    none                  0
     2021    Island                400                 gained

@@ -67,7 +67,7 @@ test "only a step that's the same has a change, and no codes add up to 0" {
   rows = all_totals(filled(reused(), [[5, 10], [8], [4, 11]]))
   expect rows.map(row => row.totals)
     == [[:sum(5), :sum(0), :sum(0)], [:sum(10), :sum(8), :sum(11)], [:sum(0), :sum(0), :sum(4)]]
-  expect rows.map(row => row.changes) == [[none, 0], [none, 3], [0, none]]
+  expect rows.map(row => row.changes) == [[none, none], [none, 3], [none, none]]
 }
 
 test "a group has no change before it exists or after it's gone, but one whose values are 0 does" {
@@ -111,7 +111,7 @@ test "the smallest Int fits as a total and as a change" {
 
 test "a difference that isn't due needn't fit" {
   rows = all_totals(filled(reused(), [[smallest, smallest], [largest], [0, largest]]))
-  expect rows.map(row => row.changes) == [[none, 0], [none, 0], [0, none]]
+  expect rows.map(row => row.changes) == [[none, none], [none, 0], [none, none]]
 }
 
 test "an overflow's message names the edition and the code" {
