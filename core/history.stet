@@ -8,6 +8,7 @@ import ./changes {
 import ./fate { Fate, Fates, continues, gains, links, loses }
 import ./groups { Group, Side, count_from, count_to, find_groups, once_if, uncovered_codes }
 import ./partition { Place }
+import ./quoting { quoted }
 import ./revision { Refusal, Revision, accounts_for, fits }
 import ./route { can_follow, is_unbroken, loses_along, reaches }
 import ./series {
@@ -35,8 +36,8 @@ pub type Unknown = edition(Text) | code(edition: Text, code: Text)
 pub Unknown is Shown {
   fn text(self) -> Text {
     match self {
-      :edition(name) => "there's no edition named {name}"
-      :code(edition, code) => "edition {edition} has no code {code}"
+      :edition(name) => "there's no edition named {quoted(name)}"
+      :code(edition, code) => "edition {quoted(edition)} has no code {quoted(code)}"
     }
   }
 }

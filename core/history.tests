@@ -29,6 +29,10 @@ test "a refused edition changes nothing, and can be tried again" {
 }
 
 test "a failure names what's unknown" {
-  expect "{Unknown.edition("1990")}" == "there's no edition named 1990"
-  expect "{Unknown.code("2000", "A")}" == "edition 2000 has no code A"
+  expect "{Unknown.edition("1990")}" == `there's no edition named "1990"`
+  expect "{Unknown.code("2000", "A")}" == `edition "2000" has no code "A"`
+}
+
+test "a stray space or an empty code shows in a message" {
+  expect "{Unknown.code(" 2000", "")}" == `edition " 2000" has no code ""`
 }

@@ -1,5 +1,6 @@
 // Checks a new edition against the one before it, and links their codes in both directions.
 import ./fate { Fate, Fates, continues, gains, links, loses }
+import ./quoting { quoted, quoted_list }
 
 pub type Revision {
   // What became of each code of the earlier edition.
@@ -39,14 +40,16 @@ pub type Refusal =
 pub Refusal is Shown {
   fn text(self) -> Text {
     match self {
-      :duplicate_edition(name) => "there's already an edition named {name}"
-      :duplicate_code(code) => "code {code} is listed twice"
-      :unknown_source(code) => "code {code} has a fate, but isn't in the previous edition"
-      :duplicate_fate(code) => "code {code} has more than one fate"
-      :unaccounted(codes) => "these codes of the previous edition have no fate: {codes.join(", ")}"
-      :invalid_split(code) => "the split of code {code} has no parts, or names one twice"
-      :unknown_target(code) => "a fate leads to code {code}, which isn't in the new edition"
-      :shared_continuation(code) => "code {code} continues one code, so no other can lead to it"
+      :duplicate_edition(name) => "there's already an edition named {quoted(name)}"
+      :duplicate_code(code) => "code {quoted(code)} is listed twice"
+      :unknown_source(code) => "code {quoted(code)} has a fate, but isn't in the previous edition"
+      :duplicate_fate(code) => "code {quoted(code)} has more than one fate"
+      :unaccounted(codes) =>
+        "these codes of the previous edition have no fate: {quoted_list(codes)}"
+      :invalid_split(code) => "the split of code {quoted(code)} has no parts, or names one twice"
+      :unknown_target(code) => "a fate leads to code {quoted(code)}, which isn't in the new edition"
+      :shared_continuation(code) =>
+        "code {quoted(code)} continues one code, so no other can lead to it"
     }
   }
 }

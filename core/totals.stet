@@ -1,4 +1,5 @@
 // Adds up the values of a series' groups, and compares the totals that cover the same ground.
+import ./quoting { quoted }
 import ./series { EditionCodes, SeriesGroup, codes_at }
 
 // What a group's codes add up to in one edition.
@@ -26,9 +27,9 @@ pub Overflow is Shown {
   fn text(self) -> Text {
     match self {
       :total(edition, code) =>
-        "the total of code {code}'s group in edition {edition} won't fit in an Int"
+        "the total of code {quoted(code)}'s group in edition {quoted(edition)} won't fit in an Int"
       :change(edition, code) =>
-        "the change of code {code}'s group in edition {edition} won't fit in an Int"
+        "the change of code {quoted(code)}'s group in edition {quoted(edition)} won't fit in an Int"
     }
   }
 }

@@ -116,9 +116,9 @@ test "a difference that isn't due needn't fit" {
 
 test "an overflow's message names the edition and the code" {
   expect "{Overflow.total("1", "A")}"
-    == "the total of code A's group in edition 1 won't fit in an Int"
+    == `the total of code "A"'s group in edition "1" won't fit in an Int`
   expect "{Overflow.change("2", "D")}"
-    == "the change of code D's group in edition 2 won't fit in an Int"
+    == `the change of code "D"'s group in edition "2" won't fit in an Int`
 }
 
 data Census { people: Int, households: Int }
