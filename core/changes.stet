@@ -1,6 +1,6 @@
 // Writes out in full an edition that was given by its changes alone.
 import ./fate { Fate }
-import ./revision { accounts_for, fits, is_well_formed }
+import ./revision { Refusal, accounts_for, fits, is_target, is_well_formed }
 
 // An edition's whole list of codes, and a fate for every code of the edition before.
 pub data FullEdition { codes: List<Text>, fates: List<(Text, Fate)> }
@@ -123,6 +123,16 @@ pub spec fn carries_on(code: Text, earlier: Set<Text>, changed: [(Text, Fate)]) 
   earlier.has(code) and every (source, _) in changed { source != code }
 }
 
-spec fn is_target(code: Text, changed: [(Text, Fate)]) -> Bool {
-  any (_, fate) in changed { fate.leads_to(code) }
+// Whether a refusal names a real mistake in the changes as they were given. They need no fate for
+// an unchanged code, and no list of the codes that their fates lead to.
+pub spec fn is_true_of_changes(
+  refusal: Refusal,
+  earlier: Set<Text>,
+  changed: [(Text, Fate)],
+  new_codes: [Text],
+) -> Bool {
+  match refusal {
+    :unaccounted(_) | :unknown_target(_) => false
+    else => refusal.is_true_of(earlier, new_codes, changed)
+  }
 }

@@ -31,6 +31,7 @@ pub fn EditionMap.new(take history: History = History.new()) -> EditionMap<V> {
 pub fn EditionMap.add_edition(edit self, name: Str, codes: [Text], fates: [(Text, Fate)] = [])
     fails Refusal {
   claim succeeds == (old @history).accepts(name, codes, fates)
+  claim if fails refusal { (old @history).is_reason(refusal, name, codes, fates) }
   claim if succeeds {
     @history.extends(old @history, name, codes, fates)
   } else {
@@ -54,6 +55,10 @@ pub fn EditionMap.add_changes(
   new_codes: [Text] = [],
 ) fails Refusal {
   claim succeeds == (old @history).accepts_changes(name, fates, new_codes)
+  claim if fails refusal {
+    (old @history).is_reason_for_changes(refusal, name, fates, new_codes)
+  }
+
   claim if succeeds {
     @history.extends_by_changes(old @history, name, fates, new_codes)
   } else {

@@ -3,7 +3,8 @@
 part proofs/ground, proofs/history, proofs/links
 
 import ./changes {
-  are_all_codes, are_all_fates, are_consistent, are_new, carries_on, state_in_full,
+  are_all_codes, are_all_fates, are_consistent, are_new, carries_on, is_true_of_changes,
+  state_in_full,
 }
 import ./fate { Fate, Fates, continues, gains, links, loses }
 import ./groups { Group, Side, count_from, count_to, find_groups, once_if, uncovered_codes }
@@ -53,6 +54,7 @@ pub fn History.new() -> History {
 pub fn History.add_edition(edit self, name: Str, codes: [Text], fates: [(Text, Fate)] = [])
     fails Refusal {
   claim succeeds == (old self).accepts(name, codes, fates)
+  claim if fails refusal { (old self).is_reason(refusal, name, codes, fates) }
   claim if succeeds { @extends(old self, name, codes, fates) } else { identical(self, old self) }
   claim if succeeds {
     @editions() == (old self).editions() + [name] and @codes(name) == codes
@@ -70,6 +72,10 @@ pub fn History.add_edition(edit self, name: Str, codes: [Text], fates: [(Text, F
 pub fn History.add_changes(edit self, name: Str, fates: [(Text, Fate)] = [], new_codes: [Text] = [])
     fails Refusal {
   claim succeeds == (old self).accepts_changes(name, fates, new_codes)
+  claim if fails refusal {
+    (old self).is_reason_for_changes(refusal, name, fates, new_codes)
+  }
+
   claim if succeeds {
     @extends_by_changes(old self, name, fates, new_codes)
   } else {
@@ -473,6 +479,18 @@ pub spec fn History.accepts(self, name: Text, codes: [Text], fates: [(Text, Fate
   not @names.has(name) and accounts_for(fates, @latest_codes()) and fits(fates, codes)
 }
 
+// Whether a refusal is true of a call of `add_edition`.
+pub spec fn History.is_reason(
+  self,
+  refusal: Refusal,
+  name: Text,
+  codes: [Text],
+  fates: [(Text, Fate)],
+) -> Bool {
+  if refusal is :duplicate_edition(taken) { return taken == name and @names.has(name) }
+  refusal.is_true_of(@latest_codes(), codes, fates)
+}
+
 // Whether this is the history `before` with one more edition, which is recorded as it was stated.
 pub spec fn History.extends(
   self,
@@ -498,6 +516,18 @@ pub spec fn History.accepts_changes(
   not @names.has(name)
     and are_consistent(fates, @latest_codes())
     and are_new(new_codes, @latest_codes(), fates)
+}
+
+// Whether a refusal is true of a call of `add_changes`.
+pub spec fn History.is_reason_for_changes(
+  self,
+  refusal: Refusal,
+  name: Text,
+  fates: [(Text, Fate)],
+  new_codes: [Text],
+) -> Bool {
+  if refusal is :duplicate_edition(taken) { return taken == name and @names.has(name) }
+  is_true_of_changes(refusal, @latest_codes(), fates, new_codes)
 }
 
 // Whether this is the history `before` with one more edition, which has just these changes.

@@ -57,6 +57,7 @@ pub Refusal is Shown {
 // Links the earlier edition's codes to the new edition's `codes`, by the fates that were stated.
 pub fn Revision.new(earlier: Set<Text>, codes: [Text], stated: [(Text, Fate)]) -> Revision {
   claim succeeds == (accounts_for(stated, earlier) and fits(stated, codes))
+  claim if fails refusal { refusal.is_true_of(earlier, codes, stated) }
   claim if succeeds { result.backward.keys() == codes }
   claim if succeeds {
     every code: Text { result.forward.has(code) == earlier.has(code) }
@@ -77,6 +78,7 @@ pub fn Revision.codes(self) -> Set<Text> { Set.of(@backward.keys()) }
 // Returns the stated fates, if there's exactly one for each earlier code.
 fn account_for(earlier: Set<Text>, stated: [(Text, Fate)]) -> Fates fails Refusal {
   claim succeeds == accounts_for(stated, earlier)
+  claim if fails refusal { refusal.is_true_of_sources(earlier, stated) }
   claim if succeeds {
     every code: Text { result.has(code) == earlier.has(code) }
   }
@@ -121,6 +123,16 @@ fn is_valid_split(parts: [Text]) -> Bool {
 fn invert(forward: Fates, codes: [Text]) -> Fates fails Refusal {
   proved require every _, fate in forward { is_well_formed(fate) }
   claim succeeds == (codes.all_distinct(code => code) and can_invert(forward, codes))
+  claim if fails refusal {
+    match refusal {
+      :duplicate_code(code) => codes.count_of(code) > 1
+      :unknown_target(code) => not codes.has(code)
+        and any source: Text { links(forward, source, code) }
+      :shared_continuation(code) => is_contested(forward, code)
+      else => false
+    }
+  }
+
   claim if succeeds { result.keys() == codes }
   claim if succeeds {
     every source: Text, target: Text {
@@ -161,7 +173,7 @@ fn invert(forward: Fates, codes: [Text]) -> Fates fails Refusal {
     }
 
     prove every target, origin in origins {
-      if can_invert(forward, codes) and fate.leads_to(target) { can_join(origin, fate) }
+      if fate.leads_to(target) { can_join(origin, fate) or is_contested(forward, target) }
     } by {
       prove links(forward, source, target)
       prove if fate is :continued(_) { continues(forward, source, target) }
@@ -188,6 +200,10 @@ fn invert(forward: Fates, codes: [Text]) -> Fates fails Refusal {
 
 fn without_sources(codes: [Text]) -> Fates fails Refusal {
   claim succeeds == codes.all_distinct(code => code)
+  claim if fails refusal {
+    refusal is :duplicate_code(code) and codes.count_of(code) > 1
+  }
+
   claim if succeeds {
     result.keys() == codes and every _, origin in result { origin is :ended }
   }
@@ -210,6 +226,16 @@ fn link_back(edit origins: Fates, source: Text, fate: Fate) fails Refusal {
   claim succeeds == every target: Text {
     if fate.leads_to(target) {
       (old origins).get(target) is some(origin) and can_join(origin, fate)
+    }
+  }
+
+  claim if fails refusal {
+    match refusal {
+      :unknown_target(code) => fate.leads_to(code) and not (old origins).has(code)
+      :shared_continuation(code) => fate.leads_to(code)
+        and (old origins).get(code) is some(origin)
+        and not can_join(origin, fate)
+      else => false
     }
   }
 
@@ -317,6 +343,53 @@ pub spec fn fits(stated: [(Text, Fate)], codes: [Text]) -> Bool {
     }
 }
 
+// Whether a refusal names a real mistake in the codes or the fates of an edition that's given in
+// full.
+internal spec fn Refusal.is_true_of(
+  self,
+  earlier: Set<Text>,
+  codes: [Text],
+  stated: [(Text, Fate)],
+) -> Bool {
+  match self {
+    :duplicate_code(code) => codes.count_of(code) > 1
+    :unknown_target(code) => is_target(code, stated) and not codes.has(code)
+    :shared_continuation(code) => is_shared(code, stated)
+    else => @is_true_of_sources(earlier, stated)
+  }
+}
+
+// Whether it names one in what's said to have become of the earlier codes.
+spec fn Refusal.is_true_of_sources(self, earlier: Set<Text>, stated: [(Text, Fate)]) -> Bool {
+  match self {
+    :unknown_source(code) => has_fate(code, stated) and not earlier.has(code)
+    :duplicate_fate(code) => stated.count(((source, _)) => source == code) > 1
+    :unaccounted(missing) => not missing.is_empty() and every code: Text {
+      missing.has(code) == (earlier.has(code) and not has_fate(code, stated))
+    }
+    :invalid_split(code) => any (source, fate) in stated {
+      source == code and not is_well_formed(fate)
+    }
+    else => false
+  }
+}
+
+// Whether one code is continued as this one, and another's fate leads to it too.
+pub spec fn is_shared(code: Text, stated: [(Text, Fate)]) -> Bool {
+  any (source, fate) in stated {
+    fate == :continued(code)
+      and any (other, other_fate) in stated { other != source and other_fate.leads_to(code) }
+  }
+}
+
+spec fn has_fate(code: Text, stated: [(Text, Fate)]) -> Bool {
+  any (source, _) in stated { source == code }
+}
+
+pub spec fn is_target(code: Text, stated: [(Text, Fate)]) -> Bool {
+  any (_, fate) in stated { fate.leads_to(code) }
+}
+
 pub spec fn is_well_formed(fate: Fate) -> Bool {
   if fate is :split(parts) { parts.size > 0 and parts.all_distinct(part => part) } else { true }
 }
@@ -328,6 +401,12 @@ spec fn can_invert(forward: Fates, codes: [Text]) -> Bool {
     and every source: Text, other: Text, target: Text {
       if continues(forward, source, target) and links(forward, other, target) { other == source }
     }
+}
+
+spec fn is_contested(forward: Fates, target: Text) -> Bool {
+  any source: Text, other: Text {
+    other != source and continues(forward, source, target) and links(forward, other, target)
+  }
 }
 
 spec fn can_join(origin: Fate, fate: Fate) -> Bool {
