@@ -1,9 +1,7 @@
 # Notes
 
 ## Open questions about the spec
-- In an edition that's added by its changes, what if B merges into A, and I give A no fate? For now
-  that's refused: A would carry on as it was, so it can't also take ground, and A may be a slip for
-  another code. I have to add that A merged into A. Should that be taken as meant instead?
+None.
 
 ## Rules that must always hold
 1. An edition is accepted only if I've said what became of every code of the one before, once each.
@@ -26,6 +24,9 @@
     itself in the new one.
 13. An edition that's accepted with my list has exactly the codes of that list.
 14. A change is given only where the group has codes in both editions.
+15. A refusal's reason is true of the call that I made.
+16. Among an edition's changes, a merge into an earlier code that has no fate may be a slip, so it's
+    never taken as meant. Nor is any other fate that leads to such a code.
 
 ## Other rules
 - Editions form a single line. One that's been accepted can't be changed or removed.

@@ -76,9 +76,10 @@ editions, so a code that carries on has none in the new edition until you store 
 
 - **A code that takes ground from another has changed too.** If A absorbs B, give both
   `("B", :merged("A"))` and `("A", :merged("A"))`. A fate that leads to a code that carries on is
-  refused as a `:shared_continuation`.
-- **A code isn't new if it carries on, or if a fate leads to it.** Giving it as new is refused as a
-  `:duplicate_code`. To reuse a spelling, give the old code a fate, such as `:ended`.
+  refused as a `:target_without_fate`.
+- **A code isn't new if it carries on, or if a fate leads to it.** Giving it as new is refused as
+  `:new_code_carries_on` or `:new_code_is_target`. To reuse a spelling, give the old code a fate, such
+  as `:ended`.
 
 An edition takes about as much time and memory this way as it does in full, however little changed.
 

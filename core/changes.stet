@@ -1,6 +1,7 @@
-// Writes out in full an edition that was given by its changes alone.
+// Writes out in full an edition that was given by its changes alone, and says why it's refused.
 import ./fate { Fate }
-import ./revision { Refusal, accounts_for, fits, is_target, is_well_formed }
+import ./groups { once_if }
+import ./revision { Refusal, accounts_for, count_fates, fits, is_shared, is_target, is_well_formed }
 
 // An edition's whole list of codes, and a fate for every code of the edition before.
 pub data FullEdition { codes: List<Text>, fates: List<(Text, Fate)> }
@@ -12,8 +13,7 @@ pub fn state_in_full(
   changed: [(Text, Fate)],
   new_codes: [Text],
 ) -> FullEdition {
-  claim are_all_fates(result.fates, earlier, changed)
-  claim are_all_codes(result.codes, earlier, changed, new_codes)
+  claim result.spells_out(earlier, changed, new_codes)
   claim (accounts_for(result.fates, earlier) and fits(result.fates, result.codes))
     == (are_consistent(changed, earlier) and are_new(new_codes, earlier, changed))
 
@@ -22,6 +22,43 @@ pub fn state_in_full(
     codes: list_codes(unchanged, changed, new_codes),
     fates: list_fates(unchanged, changed),
   }
+}
+
+// Turns a refusal of the edition that `state_in_full` wrote into one of the changes as they were
+// given. One that's already true of them is kept.
+pub fn restate_refusal(
+  refusal: Refusal,
+  earlier: Set<Text>,
+  changed: [(Text, Fate)],
+  new_codes: [Text],
+) -> Refusal {
+  claim if refusal is :duplicate_edition(_) { result == refusal }
+  claim every full: FullEdition {
+    if full.spells_out(earlier, changed, new_codes)
+        and refusal.is_true_of(earlier, full.codes, full.fates) {
+      is_true_of_changes(result, earlier, changed, new_codes)
+    }
+  }
+
+  match refusal {
+    :duplicate_code(code) if new_codes.count(other => other == code) < 2 => if unchanged_codes(
+      earlier, changed,
+    ).has(code) {
+      :new_code_carries_on(code)
+    } else {
+      :new_code_is_target(code)
+    }
+    :shared_continuation(code) if not states_sharing(changed, code) => :target_without_fate(code)
+    else => refusal
+  }
+}
+
+// Whether the changes themselves continue one code as this one, and lead another to it too.
+fn states_sharing(changed: [(Text, Fate)], code: Text) -> Bool {
+  claim result == is_shared(code, changed)
+
+  (source, _) = changed.first_where(((_, fate)) => fate == :continued(code)) else return false
+  changed.any(((other, fate)) => other != source and fate.targets().has(code))
 }
 
 fn unchanged_codes(earlier: Set<Text>, changed: [(Text, Fate)]) -> List<Text> {
@@ -40,6 +77,11 @@ fn list_codes(unchanged: [Text], changed: [(Text, Fate)], new_codes: [Text]) -> 
   claim result.all_distinct(code => code)
     == (new_codes.all_distinct(code => code)
       and every code in new_codes { not unchanged.has(code) and not is_target(code, changed) })
+
+  claim every code: Text {
+    result.count_of(code)
+      == new_codes.count_of(code) + once_if(unchanged.has(code) or is_target(code, changed))
+  }
 
   // An unchanged code is listed once even if a fate leads to it, so the refusal blames that fate.
   var inherited = Set.of(unchanged)
@@ -66,7 +108,30 @@ fn list_fates(unchanged: [Text], changed: [(Text, Fate)]) -> List<(Text, Fate)> 
     result.all_distinct(((source, _)) => source) == changed.all_distinct(((source, _)) => source)
   }
 
+  claim every code: Text {
+    count_fates(code, result) == unchanged.count_of(code) + count_fates(code, changed)
+  }
+
   unchanged.map(code => (code, Fate.continued(code))) + changed
+}
+
+// Whether this is the edition that the changes describe, with no repeats but those that they make.
+spec fn FullEdition.spells_out(
+  self,
+  earlier: Set<Text>,
+  changed: [(Text, Fate)],
+  new_codes: [Text],
+) -> Bool {
+  are_all_fates(@fates, earlier, changed)
+    and are_all_codes(@codes, earlier, changed, new_codes)
+    and (every code: Text {
+      if count_fates(code, @fates) > 1 { count_fates(code, changed) > 1 }
+    })
+    and every code: Text {
+      @codes.count_of(code)
+        == new_codes.count_of(code)
+          + once_if(carries_on(code, earlier, changed) or is_target(code, changed))
+    }
 }
 
 // Whether these are just the changed fates, and one that continues each other code as itself.
@@ -132,6 +197,9 @@ pub spec fn is_true_of_changes(
   new_codes: [Text],
 ) -> Bool {
   match refusal {
+    :target_without_fate(code) => is_target(code, changed) and carries_on(code, earlier, changed)
+    :new_code_carries_on(code) => new_codes.has(code) and carries_on(code, earlier, changed)
+    :new_code_is_target(code) => new_codes.has(code) and is_target(code, changed)
     :unaccounted(_) | :unknown_target(_) => false
     else => refusal.is_true_of(earlier, new_codes, changed)
   }

@@ -4,7 +4,7 @@ part proofs/ground, proofs/history, proofs/links
 
 import ./changes {
   are_all_codes, are_all_fates, are_consistent, are_new, carries_on, is_true_of_changes,
-  state_in_full,
+  restate_refusal, state_in_full,
 }
 import ./fate { Fate, Fates, continues, gains, links, loses }
 import ./groups { Group, Side, count_from, count_to, find_groups, once_if, uncovered_codes }
@@ -85,7 +85,9 @@ pub fn History.add_changes(edit self, name: Str, fates: [(Text, Fate)] = [], new
   claim if succeeds { @editions() == (old self).editions() + [name] }
 
   full = state_in_full(@latest_codes(), fates, new_codes)
-  @add_edition(name, full.codes, full.fates)
+  @add_edition(name, full.codes, full.fates) catch refusal {
+    fail restate_refusal(refusal, @latest_codes(), fates, new_codes)
+  }
 }
 
 // The names of the editions, oldest first.

@@ -36,6 +36,12 @@ pub type Refusal =
   | unknown_target(Text)
   // This new code continues one code and takes ground from another, so it isn't an exact match.
   | shared_continuation(Text)
+  // Only `add_changes` gives the rest. A fate leads to this earlier code, which has none itself.
+  | target_without_fate(Text)
+  // This code was given as new, but it's in the edition before and has no fate.
+  | new_code_carries_on(Text)
+  // This code was given as new, but a fate leads to it.
+  | new_code_is_target(Text)
 
 pub Refusal is Shown {
   fn text(self) -> Text {
@@ -50,6 +56,11 @@ pub Refusal is Shown {
       :unknown_target(code) => "a fate leads to code {quoted(code)}, which isn't in the new edition"
       :shared_continuation(code) =>
         "code {quoted(code)} continues one code, so no other can lead to it"
+      :target_without_fate(code) => "a fate leads to code {quoted(code)}, which has no fate: "
+        + "give it one, such as merged into itself"
+      :new_code_carries_on(code) => "code {quoted(code)} carries on from the edition before: "
+        + "to reuse its spelling, give the old {quoted(code)} a fate"
+      :new_code_is_target(code) => "code {quoted(code)} isn't new, since a fate leads to it"
     }
   }
 }
@@ -363,7 +374,7 @@ internal spec fn Refusal.is_true_of(
 spec fn Refusal.is_true_of_sources(self, earlier: Set<Text>, stated: [(Text, Fate)]) -> Bool {
   match self {
     :unknown_source(code) => has_fate(code, stated) and not earlier.has(code)
-    :duplicate_fate(code) => stated.count(((source, _)) => source == code) > 1
+    :duplicate_fate(code) => count_fates(code, stated) > 1
     :unaccounted(missing) => not missing.is_empty() and every code: Text {
       missing.has(code) == (earlier.has(code) and not has_fate(code, stated))
     }
@@ -384,6 +395,10 @@ pub spec fn is_shared(code: Text, stated: [(Text, Fate)]) -> Bool {
 
 spec fn has_fate(code: Text, stated: [(Text, Fate)]) -> Bool {
   any (source, _) in stated { source == code }
+}
+
+pub spec fn count_fates(code: Text, stated: [(Text, Fate)]) -> Int {
+  stated.count(((source, _)) => source == code)
 }
 
 pub spec fn is_target(code: Text, stated: [(Text, Fate)]) -> Bool {

@@ -96,7 +96,14 @@ test "a mistake in the changes is refused with its reason" {
 test "a code that carries on can't take ground from another" {
   var history = starting_with("1", ["A", "B"])
   fate: Fate = each(:continued("A"), :merged("A"), :split(["A", "B"]))
-  expect history.add_changes("2", [("B", fate)]) fails :shared_continuation("A")
+  expect history.add_changes("2", [("B", fate)]) fails :target_without_fate("A")
+}
+
+test "a code that's said to continue as itself can't take ground, whichever way it's added" {
+  var history = starting_with("1", ["A", "B"])
+  fates: List<(Text, Fate)> = [("A", :continued("A")), ("B", :merged("A"))]
+  expect history.add_changes("2", fates) fails :shared_continuation("A")
+  expect history.add_edition("2", ["A"], fates) fails :shared_continuation("A")
 }
 
 test "a code absorbs another by merging into itself" {
@@ -108,8 +115,18 @@ test "a code absorbs another by merging into itself" {
 
 test "a code isn't new if it carries on, or if a fate leads to it" {
   var history = starting_with("1", ["A", "B"])
-  expect history.add_changes("2", new_codes: ["A"]) fails :duplicate_code("A")
-  expect history.add_changes("2", [("A", :merged("N"))], ["N"]) fails :duplicate_code("N")
+  expect history.add_changes("2", new_codes: ["A"]) fails :new_code_carries_on("A")
+  expect history.add_changes("2", [("A", :merged("N"))], ["N"]) fails :new_code_is_target("N")
+}
+
+test "a code with two mistakes is refused for one of them" {
+  var history = starting_with("1", ["A", "B", "C"])
+  expect history.add_changes("2", new_codes: ["A", "A"]) fails :duplicate_code("A")
+  expect history.add_changes("2", [("B", :merged("A"))], ["A"]) fails :new_code_carries_on("A")
+  expect history.add_changes("2", [
+    ("B", :continued("A")),
+    ("C", :merged("A")),
+  ]) fails :shared_continuation("A")
 }
 
 // The message that these changes get, after an edition that lists A and B.

@@ -1,4 +1,4 @@
-// The claims say when an edition is refused. This checks that the refusal names a real mistake.
+// Checks that a refusal names a real mistake, by rules that share nothing with the claims.
 import editions { Fate, History, Refusal }
 
 type Letter = a | b | c
@@ -21,6 +21,7 @@ fn is_true(refusal: Refusal, codes: [Text], fates: [(Text, Fate)]) -> Bool {
   targets = fates.flat_map(((_, fate)) => fate.targets())
   match refusal {
     :duplicate_edition(_) => false
+    :target_without_fate(_) | :new_code_carries_on(_) | :new_code_is_target(_) => false
     :duplicate_code(code) => repeats(codes, code)
     :unknown_source(code) => sources.has(code) and not earlier.has(code)
     :duplicate_fate(code) => repeats(sources, code)
@@ -72,11 +73,13 @@ fn mistakes(fates: [(Text, Fate)], new_codes: [Text]) -> List<Refusal> {
   }
 
   for code in targets {
-    if unchanged.has(code) { found.push(:shared_continuation(code)) }
+    if unchanged.has(code) { found.push(:target_without_fate(code)) }
   }
 
   for code in new_codes {
-    if repeats(unchanged + targets + new_codes, code) { found.push(:duplicate_code(code)) }
+    if repeats(new_codes, code) { found.push(:duplicate_code(code)) }
+    if unchanged.has(code) { found.push(:new_code_carries_on(code)) }
+    if targets.has(code) { found.push(:new_code_is_target(code)) }
   }
 
   found
