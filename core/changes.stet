@@ -157,9 +157,17 @@ pub spec fn are_all_codes(
   new_codes: [Text],
 ) -> Bool {
   every code: Text {
-    codes.has(code)
-      == (carries_on(code, earlier, changed) or is_target(code, changed) or new_codes.has(code))
+    codes.has(code) == is_produced(code, earlier, changed, new_codes)
   }
+}
+
+pub spec fn is_produced(
+  code: Text,
+  earlier: Set<Text>,
+  changed: [(Text, Fate)],
+  new_codes: [Text],
+) -> Bool {
+  carries_on(code, earlier, changed) or is_target(code, changed) or new_codes.has(code)
 }
 
 // Only earlier codes have fates, one each and well formed. None leads to a code that carries on, or

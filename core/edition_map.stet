@@ -53,10 +53,11 @@ pub fn EditionMap.add_changes(
   name: Str,
   fates: [(Text, Fate)] = [],
   new_codes: [Text] = [],
+  listed: [Text]? = none,
 ) fails Refusal {
-  claim succeeds == (old @history).accepts_changes(name, fates, new_codes)
+  claim succeeds == (old @history).accepts_changes(name, fates, new_codes, listed)
   claim if fails refusal {
-    (old @history).is_reason_for_changes(refusal, name, fates, new_codes)
+    (old @history).is_reason_for_changes(refusal, name, fates, new_codes, listed)
   }
 
   claim if succeeds {
@@ -69,7 +70,9 @@ pub fn EditionMap.add_changes(
     identical(@stored(edition, code), (old self).stored(edition, code))
   }
 
-  @history.add_changes(name, fates, new_codes)
+  claim if succeeds and listed is some(codes) { @history.has_just(name, codes) }
+
+  @history.add_changes(name, fates, new_codes, listed)
   @values.push(Map())
 }
 

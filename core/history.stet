@@ -3,9 +3,10 @@
 part proofs/ground, proofs/history, proofs/links
 
 import ./changes {
-  are_all_codes, are_all_fates, are_consistent, are_new, carries_on, is_true_of_changes,
-  restate_refusal, state_in_full,
+  are_all_codes, are_all_fates, are_consistent, are_new, carries_on, is_produced,
+  is_true_of_changes, restate_refusal, state_in_full,
 }
+import ./code_list { check_list, is_true_of_list }
 import ./fate { Fate, Fates, continues, gains, links, loses }
 import ./groups { Group, Side, count_from, count_to, find_groups, once_if, uncovered_codes }
 import ./partition { Place }
@@ -60,8 +61,7 @@ pub fn History.add_edition(edit self, name: Str, codes: [Text], fates: [(Text, F
     @editions() == (old self).editions() + [name] and @codes(name) == codes
   }
 
-  if @names.has(name) { fail :duplicate_edition(name) }
-  revision = Revision.new(@latest_codes(), codes, fates)
+  revision = @next_revision(name, codes, fates)
   @names.add(name)
   @revisions.push(revision)
 }
@@ -69,11 +69,17 @@ pub fn History.add_edition(edit self, name: Str, codes: [Text], fates: [(Text, F
 // Adds the next edition, given the fates of the codes that changed and the codes that are wholly
 // new. Every other code of the latest edition continues as itself, so no fate may lead to it. The
 // edition lists those codes first, then the ones that the fates lead to, and then the new ones.
-pub fn History.add_changes(edit self, name: Str, fates: [(Text, Fate)] = [], new_codes: [Text] = [])
-    fails Refusal {
-  claim succeeds == (old self).accepts_changes(name, fates, new_codes)
+// If `listed` is given, it has to have just the edition's codes, once each and in any order.
+pub fn History.add_changes(
+  edit self,
+  name: Str,
+  fates: [(Text, Fate)] = [],
+  new_codes: [Text] = [],
+  listed: [Text]? = none,
+) fails Refusal {
+  claim succeeds == (old self).accepts_changes(name, fates, new_codes, listed)
   claim if fails refusal {
-    (old self).is_reason_for_changes(refusal, name, fates, new_codes)
+    (old self).is_reason_for_changes(refusal, name, fates, new_codes, listed)
   }
 
   claim if succeeds {
@@ -84,10 +90,24 @@ pub fn History.add_changes(edit self, name: Str, fates: [(Text, Fate)] = [], new
 
   claim if succeeds { @editions() == (old self).editions() + [name] }
 
+  // No slip in the changes can add a code to the caller's list, or leave one out.
+  claim if succeeds and listed is some(codes) { @has_just(name, codes) }
+
   full = state_in_full(@latest_codes(), fates, new_codes)
-  @add_edition(name, full.codes, full.fates) catch refusal {
+  revision = @next_revision(name, full.codes, full.fates) catch refusal {
     fail restate_refusal(refusal, @latest_codes(), fates, new_codes)
   }
+
+  if listed is some(codes) { check_list(revision.codes(), codes) }
+  @names.add(name)
+  @revisions.push(revision)
+}
+
+// Checks an edition that's stated in full, without adding it.
+fn History.next_revision(self, name: Str, codes: [Text], fates: [(Text, Fate)]) -> Revision
+    fails Refusal {
+  if @names.has(name) { fail :duplicate_edition(name) }
+  Revision.new(@latest_codes(), codes, fates)
 }
 
 // The names of the editions, oldest first.
@@ -514,20 +534,36 @@ pub spec fn History.accepts_changes(
   name: Text,
   fates: [(Text, Fate)],
   new_codes: [Text],
+  listed: [Text]?,
 ) -> Bool {
   not @names.has(name)
     and are_consistent(fates, @latest_codes())
     and are_new(new_codes, @latest_codes(), fates)
+    and if listed is some(codes) {
+      codes.all_distinct(code => code) and are_all_codes(codes, @latest_codes(), fates, new_codes)
+    } else {
+      true
+    }
 }
 
-// Whether a refusal is true of a call of `add_changes`.
+// Whether a refusal is true of a call of `add_changes`. The list is only blamed if all else is
+// right.
 pub spec fn History.is_reason_for_changes(
   self,
   refusal: Refusal,
   name: Text,
   fates: [(Text, Fate)],
   new_codes: [Text],
+  listed: [Text]?,
 ) -> Bool {
+  if listed is some(codes) and @accepts_changes(name, fates, new_codes, none) {
+    return is_true_of_list(
+      refusal,
+      codes,
+      code => is_produced(code, @latest_codes(), fates, new_codes),
+    )
+  }
+
   if refusal is :duplicate_edition(taken) { return taken == name and @names.has(name) }
   is_true_of_changes(refusal, @latest_codes(), fates, new_codes)
 }
@@ -740,6 +776,10 @@ pub spec fn History.comes_before(self, first: Match, second: Match) -> Bool {
 
 pub spec fn History.has_code(self, edition: Text, code: Text) -> Bool {
   @names.position(edition) is some(at) and @revisions[at].backward.has(code)
+}
+
+pub spec fn History.has_just(self, edition: Text, codes: [Text]) -> Bool {
+  every code: Text { @has_code(edition, code) == codes.has(code) }
 }
 
 pub spec fn History.listed_in(self, edition: Text) -> [Text] {

@@ -42,6 +42,9 @@ pub type Refusal =
   | new_code_carries_on(Text)
   // This code was given as new, but a fate leads to it.
   | new_code_is_target(Text)
+  // The codes that the changes produce and the caller's list lacks, in the edition's order, and
+  // those that only the list has, in its order.
+  | list_mismatch(only_produced: List<Text>, only_listed: List<Text>)
 
 pub Refusal is Shown {
   fn text(self) -> Text {
@@ -61,8 +64,16 @@ pub Refusal is Shown {
       :new_code_carries_on(code) => "code {quoted(code)} carries on from the edition before: "
         + "to reuse its spelling, give the old {quoted(code)} a fate"
       :new_code_is_target(code) => "code {quoted(code)} isn't new, since a fate leads to it"
+      :list_mismatch(only_produced, only_listed) => "the changes don't match the list"
+        + clause("produced but not listed", only_produced)
+        + clause("listed but not produced", only_listed)
     }
   }
+}
+
+// A part of a message that lists some codes, and is left out if there are none.
+fn clause(label: Str, codes: [Text]) -> Text {
+  if codes.is_empty() { "" } else { "; {label}: {quoted_list(codes)}" }
 }
 
 // Links the earlier edition's codes to the new edition's `codes`, by the fates that were stated.

@@ -1,10 +1,5 @@
 import editions { EditionMap, Entry, Fate, Group, History }
-
-fn starting_with(name: Str, codes: [Text]) -> History {
-  var history = History.new()
-  history.add_edition(name, codes)
-  history
-}
+import ./samples { starting_with }
 
 fn redrawn() -> History {
   var history = starting_with("2010", ["A", "B", "C", "D", "E"])

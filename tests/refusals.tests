@@ -20,7 +20,7 @@ fn is_true(refusal: Refusal, codes: [Text], fates: [(Text, Fate)]) -> Bool {
   sources = fates.map(((source, _)) => source)
   targets = fates.flat_map(((_, fate)) => fate.targets())
   match refusal {
-    :duplicate_edition(_) => false
+    :duplicate_edition(_) | :list_mismatch(_, _) => false
     :target_without_fate(_) | :new_code_carries_on(_) | :new_code_is_target(_) => false
     :duplicate_code(code) => repeats(codes, code)
     :unknown_source(code) => sources.has(code) and not earlier.has(code)

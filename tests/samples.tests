@@ -1,5 +1,11 @@
 import editions { History }
 
+pub fn starting_with(name: Str, codes: [Text]) -> History {
+  var history = History.new()
+  history.add_edition(name, codes)
+  history
+}
+
 // Tea is renamed. Fruit splits, and one of its parts later merges with nuts. The code for tapes
 // ends, and is later used for something new.
 pub fn products() -> History {

@@ -1,0 +1,69 @@
+// Editions that are added by their changes, and checked against a list of their codes.
+import editions { EditionMap, Fate, Refusal }
+import ./samples { starting_with }
+
+fn four_tens() -> EditionMap<Int> {
+  var map = EditionMap<Int>.new(starting_with("1", ["A", "B", "C", "D"]))
+  for code in ["A", "B", "C", "D"] { map.put("1", code, 10) }
+  map
+}
+
+const two_merges: List<(Text, Fate)> = [("A", :merged("M")), ("B", :merged("M"))]
+
+test "a list shows a forgotten fate or a misspelled target, and the map stays as it was" {
+  var map = four_tens()
+  expect map.add_changes("2", two_merges, listed: ["M", "D"]) fails :list_mismatch(["C"], [])
+  expect map.add_changes("2", two_merges + [("C", :merged("M "))], listed: [
+    "M", "D",
+  ]) fails :list_mismatch(["M "], [])
+  expect map == four_tens()
+}
+
+test "a list that matches is accepted, and its order doesn't become the edition's" {
+  var map = four_tens()
+  map.add_changes("2", two_merges + [("C", :merged("M"))], listed: ["M", "D"])
+  expect map.history.codes("2") == ["D", "M"]
+
+  map.put("2", "M", 30)
+  map.put("2", "D", 10)
+  rows = map.totals(["1", "2"], value => value)
+  expect rows.map(row => row.group.editions.map(members => members.codes))
+    == [[["A", "B", "C"], ["M"]], [["D"], ["D"]]]
+  expect rows.map(row => row.totals) == [[:sum(30), :sum(30)], [:sum(10), :sum(10)]]
+  expect rows.map(row => row.changes) == [[0], [0]]
+}
+
+test "other mistakes come first, then a repeat in the list, and then all that doesn't match" {
+  var history = starting_with("1", ["A", "B", "C"])
+  fates: List<(Text, Fate)> = [("A", :split(["Q", "P"]))]
+  expect history.add_changes("2", fates, ["N"], ["Y", "C", "P", "X"]) fails :list_mismatch(
+    ["B", "Q", "N"],
+    ["Y", "X"],
+  )
+  expect history.add_changes("2", fates, ["N"], ["B", "B"]) fails :duplicate_code("B")
+  expect history.add_changes("2", fates, ["N"], []) fails :list_mismatch(
+    ["B", "C", "Q", "P", "N"],
+    [],
+  )
+  expect history.add_changes("1", fates, ["N"], []) fails :duplicate_edition("1")
+  expect history.add_changes("2", fates, ["C"], ["B", "B"]) fails :new_code_carries_on("C")
+
+  history.add_changes("2", fates, ["N"])
+  expect history.codes("2") == ["B", "C", "Q", "P", "N"]
+}
+
+test "an empty list says that the edition has no codes" {
+  var history = starting_with("1", ["A"])
+  history.add_changes("2", [("A", :ended)], listed: [])
+  expect history.codes("2") == []
+}
+
+test "a mismatch's message has each kind of code that it found" {
+  expect "{Refusal.list_mismatch(["M "], [])}"
+    == `the changes don't match the list; produced but not listed: "M "`
+  expect "{Refusal.list_mismatch([], ["X"])}"
+    == `the changes don't match the list; listed but not produced: "X"`
+  expect "{Refusal.list_mismatch(["B", "Q"], ["Y", "X"])}"
+    == `the changes don't match the list; produced but not listed: "B", "Q"; `
+      + `listed but not produced: "Y", "X"`
+}
