@@ -21,6 +21,7 @@ data Census { people: Int, towns: List<Text> }
 fn use_history(edit history: History, edition: Str, code: Str) {
   history.add_edition(edition, [code], [(code, :split([code]))])
   history.add_changes(code, [(code, :split([code]))], [edition])
+  history.add_changes(code, listed: [edition, code])
   _ = history.editions()
   _ = history.codes(edition)
   _ = history.translate(edition, code, code)
@@ -39,6 +40,7 @@ fn use_map<V: Owned + Copy>(
   var map = EditionMap<V>.new(history)
   map.add_edition(edition, [code])
   map.add_changes(code, [(code, :split([code]))], [edition])
+  map.add_changes(code, listed: [edition, code])
   map.put(edition, code, value)
   _ = map.get(edition, code)
   _ = map.lookup(edition, code)

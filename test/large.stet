@@ -150,6 +150,21 @@ fn editions_by_changes(count: Size) {
   confirm(history.comparable_groups("first", "9").size == 2 * count, "the parts to share a group")
 }
 
+// Each edition is refused with a list that has none of its codes, and then accepted with its own.
+fn editions_with_lists(count: Size) {
+  codes = numbered(count)
+  misspelled = codes.map(code => "{code} ")
+  var history = History.new()
+  history.add_edition("first", codes)
+  for name in numbered(10) {
+    history.add_changes(name, listed: misspelled) catch :list_mismatch(only_produced, only_listed) {
+      confirm(only_produced == codes and only_listed == misspelled, "every code to be reported")
+    }
+
+    history.add_changes(name, listed: codes.reversed())
+  }
+}
+
 // Each shape takes a second or two, and would take minutes in quadratic time.
 const time_limit = 30s
 
@@ -169,5 +184,6 @@ fn main() {
   timed("totals of 11 editions in 100,000 groups", () => totals_of_many_groups(100_000))
   timed("totals of 11 editions, through ten sectors", () => totals_through_sectors(100_000))
   timed("11 editions by their changes", () => editions_by_changes(100_000))
+  timed("11 editions that are checked against lists", () => editions_with_lists(100_000))
   timed("100,000 editions", () => long_history(100_000))
 }

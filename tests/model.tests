@@ -544,3 +544,32 @@ test "editions give the model's answers, whether they're added in full or by the
     }
   }
 }
+
+test "changes are accepted with the model's codes in any order, and with no other list" (
+  drafts: Drafts,
+  draft: Draft,
+  letters: [Letter?; 5],
+  seed: u64,
+) {
+  model = Model(drafts)
+  earlier = model.editions[drafts.size].codes
+  edition = draft.edition_after(earlier)
+  (fates, new_codes) = (edition.changed(), edition.new_codes())
+  produced = edition.listed_by_changes(earlier)
+  listed: List<Text> = letters.filter_map(letter => letter?.name)
+
+  var rng = random.new(seed), history = model.history()
+  if Set.of(listed).size < listed.size {
+    expect history.add_changes("next", fates, new_codes, listed) fails :duplicate_code(code)
+      and listed.count(other => other == code) > 1
+  } else if listed.sorted() != produced.sorted() {
+    expect history.add_changes("next", fates, new_codes, listed) fails :list_mismatch(lacks, adds)
+      and lacks == produced.filter(code => not listed.has(code))
+      and adds == listed.filter(code => not produced.has(code))
+  }
+
+  history.add_changes("next", fates, new_codes, rng.sample(produced, produced.size))
+  var unchecked = model.history()
+  unchecked.add_changes("next", fates, new_codes)
+  expect history == unchecked and history.codes("next") == produced
+}

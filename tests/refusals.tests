@@ -88,6 +88,7 @@ fn mistakes(fates: [(Text, Fate)], new_codes: [Text]) -> List<Refusal> {
 test "changes are refused just when they have a mistake, and the refusal names one" (
   choices: [(Letter, Choice)?; 3],
   letters: [Letter?; 2],
+  list: List<Letter>,
 ) {
   var fates = List<(Text, Fate)>()
   for given in choices {
@@ -99,6 +100,10 @@ test "changes are refused just when they have a mistake, and the refusal names o
   history.add_edition("1", earlier)
   history.add_changes("2", fates, new_codes) catch refusal {
     expect mistakes(fates, new_codes).has(refusal)
+
+    // That mistake comes before any in a list.
+    listed: List<Text> = list.map(letter => letter.name)
+    expect history.add_changes("2", fates, new_codes, listed) fails again and again == refusal
     return
   }
 
