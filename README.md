@@ -54,7 +54,8 @@ edition before. A listed code that no fate leads to is new. A code's *ground* is
 Three changes need an edition in between: a split into several parts that also loses ground, a code
 with several sources that also gains ground, and a part of a split that also gains ground. Use it to
 state the loss as a one-part split, or the gain as a lone merge. Otherwise that loss or gain goes
-unmarked, and the group may be `:same` when it isn't.
+unmarked, and the group may be `:same` when it isn't. If the edition in between has no values, leave it
+out of those that you name for `totals` (see "Which editions to name").
 
 `add_edition` needs a fate for an unchanged code too, since its spelling may have been reused.
 
@@ -155,6 +156,16 @@ first code there. If a total or a change that's due won't fit in an Int, `totals
 Registering 11 editions of 100,000 codes, storing a value for each and totaling them takes about
 three seconds, and up to 1 GB. A merge and then a split doesn't slow a series down. Every group lists
 every named edition, so if no code ever lasts, their 1,100,000 groups take five seconds and 2.2 GB.
+
+## Which editions to name
+Naming another edition can take changes away, in two ways.
+- **Name only editions that have values.** If you total all of `history.editions()`, and an edition
+  in between has no values, no group gets a change across it. Leave it out, and name the editions on
+  either side. Its fates still count, so a loss or a gain that it states is still marked.
+- **For the most changes between two editions, name just those two.** A group spans all the editions
+  that you name. Say that N is new in 2020, and that A and N merge into M in 2030. Totaling 2010 and
+  2020 gives [A] [A] a change. With 2030 too, the group is [A] [A N] [M], whose first step is `:gained`
+  and has none. Naming an earlier edition can join groups in the same way.
 
 ## What's proved
 These hold for every call that returns or fails. They rely on the claims of Stet's own libraries.

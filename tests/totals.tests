@@ -83,6 +83,39 @@ test "a group has no change before it exists or after it's gone, but one whose v
   expect rows.map(row => row.changes) == [[10, 0], [0, 0], [none, none], [none, none]]
 }
 
+test "an edition in between that has no values takes away every change, unless it's left out" {
+  var history = History.new()
+  history.add_edition("2010", ["A", "B"])
+  history.add_changes("between", [("A", :split(["A"]))])
+  history.add_changes("2020", [("A", :split(["P", "Q"]))])
+  var map = EditionMap<Int>.new(history)
+  for code in history.codes("2010") { map.put("2010", code, 10) }
+  for code in history.codes("2020") { map.put("2020", code, 20) }
+  expect all_totals(map).map(row => row.changes) == [[none, none], [none, none]]
+
+  rows = map.totals(["2010", "2020"], value => value)
+  expect rows.map(row => row.group.steps) == [[:lost], [:same]]
+  expect rows.map(row => row.changes) == [[none], [10]]
+}
+
+test "naming a later edition can take away an earlier step's change" {
+  var history = History.new()
+  history.add_edition("2010", ["A"])
+  history.add_changes("2020", new_codes: ["N"])
+  history.add_changes("2030", [("A", :merged("M")), ("N", :merged("M"))])
+  map = filled(history, [[10], [20, 5], [30]])
+  pair = map.totals(["2010", "2020"], value => value)[0]
+  expect pair.group.editions.map(members => members.codes) == [["A"], ["A"]]
+  expect pair.changes == [10]
+
+  rows = all_totals(map)
+  expect rows.map(row => row.group.editions.map(members => members.codes))
+    == [[["A"], ["A", "N"], ["M"]]]
+  expect rows[0].group.steps == [:gained, :same]
+  expect rows[0].totals == [:sum(10), :sum(25), :sum(30)]
+  expect rows[0].changes == [none, 5]
+}
+
 test "a total or a change that's due and won't fit fails the call" {
   var map = filled(merger(["A", "B", "C"], "D"), [[largest, 1, -1], [0]])
   expect all_totals(map)[0].totals == [:sum(largest), :sum(0)]
