@@ -84,6 +84,29 @@ editions, so a code that carries on has none in the new edition until you store 
 
 An edition takes about as much time and memory this way as it does in full, however little changed.
 
+## Checking the changes against a list
+A fate that you forget, or a target that you misspell, can give a group a false change. So if the
+edition has a published list of codes, pass it as `listed`. The edition is then accepted only if that
+list has just the codes that your changes produce, once each. Here, the fate of cold is forgotten:
+
+```stet
+published: List<Text> = ["apps", "drinks", "fresh", "games", "snacks"]
+sales.add_changes("2040", [("hot", :merged("drinks"))], listed: published) catch refusal {
+  Console.print("{refusal}")
+}
+```
+```text
+the changes don't match the list; produced but not listed: "cold"
+```
+- Any other mistake is reported first. Next, a list that repeats a code is a `:duplicate_code`.
+- Otherwise a `:list_mismatch(only_produced, only_listed)` has every code that your list lacks, in
+  the edition's order, and every code that only your list has, in its order.
+- Your list's order doesn't matter, and doesn't become the edition's.
+- An empty list says that the edition has no codes. With no list, nothing is checked.
+
+**The check can't notice a forgotten change that leaves the list alike,** such as ground that moves
+between two codes that both stay.
+
 ## Calls
 A `History` holds editions alone. An `EditionMap<V>` holds values too, and has its own `history`.
 
@@ -91,7 +114,7 @@ A `History` holds editions alone. An `EditionMap<V>` holds values too, and has i
 |-|-|
 | `History.new()`, `EditionMap<V>.new(history)` | Makes one. The map's history can be left out. |
 | `add_edition(name, codes, fates)` | Adds an edition to either, or fails with a `Refusal` that says why. |
-| `add_changes(name, fates, new_codes)` | Does that from the edition's changes alone. |
+| `add_changes(name, fates, new_codes, listed)` | Does that from the edition's changes, and checks them against its list if you give one. |
 | `history.editions()`, `history.codes(edition)` | Lists them, in the order they were given. |
 | `history.translate(edition, code, into)` | Lists the related codes of an earlier or later edition. |
 | `history.related(edition, code)` | Does that for every edition. |
@@ -176,10 +199,14 @@ These hold for every call that returns or fails. They rely on the claims of Stet
 - An accepted edition is recorded as stated, and `editions()` and `codes()` list it. A refused one
   changes nothing, whichever way it was given.
 - `add_changes` makes an edition of just the codes that carry on, that a fate leads to, or that you
-  give as new. It's accepted exactly when that edition would be in full, and the new codes differ and
-  really are new.
+  give as new. It's accepted exactly when that edition would be in full, the new codes differ and
+  really are new, and any list that you give has just that edition's codes, once each. So an edition
+  that's accepted with your list has exactly the codes of that list.
 - That edition is recorded with the same fates as when it's stated in full, so the same codes are
   related, exact, lost and gained. A code that carries on is an exact match for itself.
+- A refusal's reason is true of the call that you made, whichever way you gave the edition. Your list
+  is only blamed if nothing else is wrong. A mismatch is only given if the list repeats no code, and
+  has just the codes that differ.
 - A translation has just the codes that a chain of stated fates leads to, however they're spelled,
   once each and in order. So a code that ended is related to nothing in any later edition.
 - A match is exact just when every fate in its chain is `:continued`, and then no other code of that
@@ -210,8 +237,9 @@ These hold for every call that returns or fails. They rely on the claims of Stet
 Where the proofs stop:
 - **What they say about ground holds only if your fates tell the whole story.** A split into several
   parts is taken to lose nothing. A part of a split, or a code with several sources, is taken to gain
-  nothing new. In `add_changes`, a code whose fate you forget is taken as unchanged. If any of that
-  is untrue, a match may be `:exact`, a group `:same` or a change given, though the ground differs.
+  nothing new. In `add_changes`, a code whose fate you forget is taken as unchanged, unless a list
+  shows the slip. If any of that is untrue, a match may be `:exact`, a group `:same` or a change
+  given, though the ground differs.
 - Fates don't say which ground went where, so after a merge and then a split, a group may be larger
   than someone who knew the ground would make it.
 - A map's answers are proved for Int values, and its totals for the function `value => value`. That
@@ -224,6 +252,8 @@ Where the proofs stop:
   model of the ground itself, on generated histories of a few codes and of dozens.
 - The order in which `add_changes` lists an edition's codes, and that its groups are in the same
   order as when it's stated in full. The model checks both, on histories that mix the two ways.
-- Which `Refusal`, `Unknown` or `Overflow` a call fails with, and its message.
+- Which mistake a `Refusal` names if an edition has several, and that a mismatch has its codes in
+  order and once each.
+- Which `Unknown` or `Overflow` a call fails with, and every failure's message.
 - The answers of maps of Text values, and the totals of records.
 - How long calls take. test/large.stet gives each of its large histories 30 seconds.
