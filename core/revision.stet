@@ -197,7 +197,6 @@ fn invert(forward: Fates, codes: [Text]) -> Fates fails Refusal {
     prove every target, origin in origins {
       if fate.leads_to(target) { can_join(origin, fate) or is_contested(forward, target) }
     } by {
-      prove links(forward, source, target)
       prove if fate is :continued(_) { continues(forward, source, target) }
       prove if origin is :continued(other) { continues(origins, target, other) }
       prove if origin is :merged(other) { links(origins, target, other) }

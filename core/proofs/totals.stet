@@ -77,8 +77,10 @@ proof fn rows_add_up(
 
   joined_sum(rows, at, number_of)
 
-  // The rows only put the codes in another order, which doesn't change their sum.
+  // The rows only put the codes in another order.
   prove is_permutation(joined(rows, at), whole)
+
+  // That doesn't change their sum.
   permutation_sum(joined(rows, at), whole, number_of)
 }
 
