@@ -34,6 +34,8 @@ None.
 - An edition is refused if it lists a code twice, or if a split has no parts or names one twice.
 - A code that I give as new is refused if it also carries on, or if one of my fates leads to it. It
   may reuse the spelling of a code that I give a fate, and is then unrelated to that code.
+- If a code that I give as new has several mistakes, being given twice is reported first, then
+  carrying on, and then having a fate that leads to it.
 - Among the changes, I may say that a code continued as itself. It's then listed with the codes that
   my fates lead to, and not with those that carry on.
 - A failure's message puts each name and code in double quotes, just as I gave it. Nothing inside the

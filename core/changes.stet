@@ -41,12 +41,9 @@ pub fn restate_refusal(
   }
 
   match refusal {
-    :duplicate_code(code) if new_codes.count(other => other == code) < 2 => if unchanged_codes(
-      earlier, changed,
-    ).has(code) {
-      :new_code_carries_on(code)
-    } else {
-      :new_code_is_target(code)
+    :duplicate_code(code) if new_codes.count(other => other == code) < 2 => {
+      is_unchanged = unchanged_codes(earlier, changed).has(code)
+      if is_unchanged { :new_code_carries_on(code) } else { :new_code_is_target(code) }
     }
     :shared_continuation(code) if not states_sharing(changed, code) => :target_without_fate(code)
     else => refusal
