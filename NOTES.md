@@ -5,35 +5,27 @@ None.
 
 ## Rules that must always hold
 1. An edition is accepted only if I've said what became of every code of the one before, once each.
-   Adding it by its changes says that the rest are unchanged. A refused edition changes nothing.
-2. A reused code is never confused with its earlier meaning. Codes are related by what I stated,
+   If I give my own list with its changes, it has exactly the codes of that list.
+2. A refused edition changes nothing, and the refusal's reason is true of the call that I made.
+3. An edition that's added by its changes gives every answer that it gives when it's stated in full.
+4. A code to which those changes give no fate is an exact match for itself in the new edition. A fate
+   that leads to such a code may be a slip, so it's never taken as meant.
+5. A reused code is never confused with its earlier meaning. Codes are related by what I stated,
    and never by their spelling.
-3. A split or a merge is never reported as an exact match, in either direction.
-4. A lookup finds every stored entry that's related to my code, once each, and no other.
-5. Comparable groups contain each code of both editions exactly once.
-6. A group that's marked as the same covers the same ground in both editions, and no group could be
-   made smaller.
-7. No call panics, whatever I pass it, unless a function of my own does.
-8. In a series, each code of each named edition is in exactly one group, related codes share a
-   group, and no group could be smaller.
+6. A split or a merge is never reported as an exact match, in either direction.
+7. A lookup finds every stored entry that's related to my code, once each, and no other.
+8. Whether I compare two editions or a series, each of their codes is in exactly one group, related
+   codes share a group, and no group could be smaller. A group that's marked as the same from one
+   edition to another covers the same ground in both.
 9. When every code of a named edition has a value, the groups' totals add up to that edition's whole
    total.
-10. A change is never given between totals that cover different ground, or that leave out a code.
-11. An edition that's added by its changes gives every answer that it gives when it's stated in full.
-12. A code of the latest edition that I don't name anywhere in those changes is an exact match for
-    itself in the new one.
-13. An edition that's accepted with my list has exactly the codes of that list.
-14. A change is given only where the group has codes in both editions.
-15. A refusal's reason is true of the call that I made.
-16. Among an edition's changes, a merge into an earlier code that has no fate may be a slip, so it's
-    never taken as meant. Nor is any other fate that leads to such a code.
+10. A change is given only where the group has codes in both editions, and its two totals cover the
+    same ground and leave out no code.
+11. No call panics, whatever I pass it, unless a function of my own does.
 
 ## Other rules
 - Editions form a single line. One that's been accepted can't be changed or removed.
 - Names and codes are any text, compared byte for byte, so "01" isn't "1". An edition may be empty.
-- An edition is refused if it lists a code twice, or if a split has no parts or names one twice.
-- A code that I give as new is refused if it also carries on, or if one of my fates leads to it. It
-  may reuse the spelling of a code that I give a fate, and is then unrelated to that code.
 - If a code that I give as new has several mistakes, being given twice is reported first, then
   carrying on, and then having a fate that leads to it.
 - Among the changes, I may say that a code continued as itself. It's then listed with the codes that
@@ -42,10 +34,6 @@ None.
   quotes is escaped.
 - A code that's split and then merged back together is overlapping, and not exact, though its group
   is marked as the same.
-- A code whose ground ended, or is new, is grouped with whatever it does overlap, if anything, and
-  the group isn't marked as the same.
-- There are only four fates. A split into several parts, or a code with several sources, is taken to
-  be complete. Saying that it also lost or gained ground takes an edition in between.
 - The fates don't say which ground went where. So after a merge and then a split, every source is
   taken to overlap every part, and to lose ground if any part ends. If A and B merge and then split
   into A and B again, a lookup of the new A returns the old B too, and all four share a group.
