@@ -1,4 +1,5 @@
-import editions { EditionMap, Entry, Fate, Group, History }
+import editions { EditionMap, Fate, History }
+import ./notation { shown_entries, shown_groups, shown_matches, shown_rows }
 import ./samples { starting_with }
 
 fn redrawn() -> History {
@@ -11,20 +12,11 @@ fn redrawn() -> History {
   history
 }
 
-fn translated(history: History, edition: Str, code: Str, into: Str) -> List<Text> {
-  history.translate(edition, code, into).map(found => "{found.code} {found.relation.name}")
-}
-
 test "an edition lists the codes that carry on, then those that fates lead to, then new ones" {
   history = redrawn()
   expect history.codes("2020") == ["A", "E", "M", "B2", "B1", "N"]
-  expect history.comparable_groups("2010", "2020") == [
-    Group { from: ["A"], to: ["A"], coverage: :same },
-    Group { from: ["B"], to: ["B2", "B1"], coverage: :same },
-    Group { from: ["C", "D"], to: ["M"], coverage: :same },
-    Group { from: ["E"], to: ["E"], coverage: :same },
-    Group { from: [], to: ["N"], coverage: :gained },
-  ]
+  expect shown_groups(history.comparable_groups("2010", "2020"))
+    == ["[A] [A] same", "[B] [B2 B1] same", "[C D] [M] same", "[E] [E] same", "[] [N] gained"]
 }
 
 test "with no changes, every code is an exact match for itself" {
@@ -32,10 +24,11 @@ test "with no changes, every code is an exact match for itself" {
   history.add_changes("2021")
   expect history.codes("2021") == ["A", "E", "M", "B2", "B1", "N"]
   for code in history.codes("2021") {
-    expect translated(history, "2021", code, "2020") == ["{code} exact"]
+    expect shown_matches(history.translate("2021", code, "2020")) == ["2020 {code} exact"]
   }
 
-  expect translated(history, "2010", "B", "2021") == ["B2 overlapping", "B1 overlapping"]
+  expect shown_matches(history.translate("2010", "B", "2021"))
+    == ["2021 B2 overlapping", "2021 B1 overlapping"]
 }
 
 test "a code that has carried on can be renamed or ended later" {
@@ -43,9 +36,9 @@ test "a code that has carried on can be renamed or ended later" {
   history.add_changes("2021")
   history.add_changes("2022", [("A", :continued("Z")), ("N", :ended)])
   expect history.codes("2022") == ["E", "M", "B2", "B1", "Z"]
-  expect translated(history, "2010", "A", "2022") == ["Z exact"]
-  expect translated(history, "2010", "E", "2022") == ["E exact"]
-  expect translated(history, "2021", "N", "2022") == []
+  expect shown_matches(history.translate("2010", "A", "2022")) == ["2022 Z exact"]
+  expect shown_matches(history.translate("2010", "E", "2022")) == ["2022 E exact"]
+  expect shown_matches(history.translate("2021", "N", "2022")) == []
 }
 
 test "a value stays under its own edition, though its code carries on" {
@@ -54,14 +47,12 @@ test "a value stays under its own edition, though its code carries on" {
   expect map.add_changes("2", [("Q", :ended)]) fails :unknown_source("Q")
   map.add_changes("2", [("B", :merged("D")), ("C", :merged("D"))])
   expect map.get("2", "A") is none
-  expect map.lookup("2", "A")
-    == [Entry<Int> { edition: "1", code: "A", relation: :exact, value: 10 }]
+  expect shown_entries(map.lookup("2", "A")) == ["1 A exact 10"]
 
   map.put("2", "A", 12)
   map.put("2", "D", 24)
   rows = map.totals(["1", "2"], value => value)
-  expect rows.map(row => row.group.editions.map(members => members.codes))
-    == [[["A"], ["A"]], [["B", "C"], ["D"]]]
+  expect shown_rows(rows) == ["[A] [A] same", "[B C] [D] same"]
   expect rows.map(row => row.totals) == [[:sum(10), :sum(12)], [:sum(25), :sum(24)]]
   expect rows.map(row => row.changes) == [[2], [-1]]
 }
@@ -105,7 +96,7 @@ test "a code absorbs another by merging into itself" {
   var history = starting_with("1", ["A", "B", "C"])
   history.add_changes("2", [("B", :merged("A")), ("A", :merged("A"))])
   expect history.codes("2") == ["C", "A"]
-  expect translated(history, "2", "A", "1") == ["A overlapping", "B overlapping"]
+  expect shown_matches(history.translate("2", "A", "1")) == ["1 A overlapping", "1 B overlapping"]
 }
 
 test "a code isn't new if it carries on, or if a fate leads to it" {
@@ -149,12 +140,12 @@ test "a new code can reuse the spelling of one that has a fate" {
   var history = starting_with("1", ["A", "B"])
   fate: Fate = each(:ended, :continued("Z"))
   history.add_changes("2", [("A", fate)], ["A"])
-  expect translated(history, "2", "A", "1") == []
+  expect shown_matches(history.translate("2", "A", "1")) == []
 }
 
 test "a code that's said to continue as itself is listed after those that carry on" {
   var history = starting_with("1", ["A", "B"])
   history.add_changes("2", [("A", :continued("A"))])
   expect history.codes("2") == ["B", "A"]
-  expect translated(history, "1", "A", "2") == ["A exact"]
+  expect shown_matches(history.translate("1", "A", "2")) == ["2 A exact"]
 }

@@ -1,5 +1,6 @@
 // Editions that are added by their changes, and checked against a list of their codes.
 import editions { EditionMap, Fate, Refusal }
+import ./notation { shown_rows }
 import ./samples { starting_with }
 
 fn four_tens() -> EditionMap<Int> {
@@ -27,8 +28,7 @@ test "a list that matches is accepted, and its order doesn't become the edition'
   map.put("2", "M", 30)
   map.put("2", "D", 10)
   rows = map.totals(["1", "2"], value => value)
-  expect rows.map(row => row.group.editions.map(members => members.codes))
-    == [[["A", "B", "C"], ["M"]], [["D"], ["D"]]]
+  expect shown_rows(rows) == ["[A B C] [M] same", "[D] [D] same"]
   expect rows.map(row => row.totals) == [[:sum(30), :sum(30)], [:sum(10), :sum(10)]]
   expect rows.map(row => row.changes) == [[0], [0]]
 }

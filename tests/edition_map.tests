@@ -1,9 +1,6 @@
-import editions { EditionMap, Entry }
+import editions { EditionMap }
+import ./notation { shown_entries }
 import ./samples { products }
-
-fn shown(entries: [Entry<Int>]) -> List<Text> {
-  entries.map(entry => "{entry.edition} {entry.code} {entry.relation.name} {entry.value}")
-}
 
 test "a value is stored, replaced and removed under its own key" {
   var labels = EditionMap<Text>.new(products())
@@ -22,8 +19,10 @@ test "a lookup finds the related entries of earlier and later editions" {
   sales.put("2020", "fresh", 3)
   sales.put("2000", "nuts", 2)
   sales.put("2000", "fruit", 1)
-  expect shown(sales.lookup("2010", "nuts")) == ["2000 nuts exact 2", "2020 snacks overlapping 4"]
-  expect shown(sales.lookup("2020", "fresh")) == ["2000 fruit overlapping 1", "2020 fresh exact 3"]
+  expect shown_entries(sales.lookup("2010", "nuts"))
+    == ["2000 nuts exact 2", "2020 snacks overlapping 4"]
+  expect shown_entries(sales.lookup("2020", "fresh"))
+    == ["2000 fruit overlapping 1", "2020 fresh exact 3"]
   expect sales.lookup("2010", "drinks") == []
 }
 
@@ -32,8 +31,8 @@ test "a reused code keeps a value for each meaning" {
   sales.put("2000", "tapes", 1)
   expect sales.lookup("2020", "tapes") == []
   expect sales.put("2020", "tapes", 2) is none
-  expect shown(sales.lookup("2000", "tapes")) == ["2000 tapes exact 1"]
-  expect shown(sales.lookup("2020", "tapes")) == ["2020 tapes exact 2"]
+  expect shown_entries(sales.lookup("2000", "tapes")) == ["2000 tapes exact 1"]
+  expect shown_entries(sales.lookup("2020", "tapes")) == ["2020 tapes exact 2"]
 }
 
 test "an edition that's added later finds the values that were already stored" {
@@ -44,7 +43,7 @@ test "an edition that's added later finds the values that were already stored" {
   sales.add_edition("2", ["B"], [("A", :continued("B"))])
   sales.put("2", "B", 8)
   expect sales.history.editions() == ["1", "2"]
-  expect shown(sales.lookup("2", "B")) == ["1 A exact 7", "2 B exact 8"]
+  expect shown_entries(sales.lookup("2", "B")) == ["1 A exact 7", "2 B exact 8"]
 }
 
 test "a key has to be a code of its edition" {

@@ -1,16 +1,21 @@
-import editions { Group, History }
+import editions { History }
+import ./notation { shown_groups }
 import ./samples { products, rejoined }
-
-fn shown(groups: [Group]) -> List<Text> {
-  groups.map(group => "{group.from.join("+")}/{group.to.join("+")} {group.coverage.name}")
-}
 
 test "groups grow only as far as the changes between the two editions need" {
   history = products()
-  expect shown(history.comparable_groups("2000", "2010"))
-    == ["tea/drinks same", "fruit/fresh+dried same", "nuts/nuts same", "tapes/ lost"]
-  expect shown(history.comparable_groups("2000", "2020"))
-    == ["tea/drinks same", "fruit+nuts/fresh+snacks same", "tapes/ lost", "/tapes gained"]
+  expect shown_groups(history.comparable_groups("2000", "2010")) == [
+    "[tea] [drinks] same",
+    "[fruit] [fresh dried] same",
+    "[nuts] [nuts] same",
+    "[tapes] [] lost",
+  ]
+  expect shown_groups(history.comparable_groups("2000", "2020")) == [
+    "[tea] [drinks] same",
+    "[fruit nuts] [fresh snacks] same",
+    "[tapes] [] lost",
+    "[] [tapes] gained",
+  ]
 }
 
 test "the order is that of the lists, and not of the spellings or the fates" {
@@ -21,23 +26,27 @@ test "the order is that of the lists, and not of the spellings or the fates" {
     ["N", "Z", "X", "M", "Y"],
     [("A", :split(["Y", "Z"])), ("C", :continued("X")), ("B", :ended), ("D", :merged("Y"))],
   )
-  expect shown(history.comparable_groups("1", "2"))
-    == ["D+A/Z+Y same", "B/ lost", "C/X same", "/N gained", "/M gained"]
-  expect shown(history.comparable_groups("2", "1"))
-    == ["N/ lost", "Z+Y/D+A same", "X/C same", "M/ lost", "/B gained"]
+  expect shown_groups(history.comparable_groups("1", "2"))
+    == ["[D A] [Z Y] same", "[B] [] lost", "[C] [X] same", "[] [N] gained", "[] [M] gained"]
+  expect shown_groups(history.comparable_groups("2", "1"))
+    == ["[N] [] lost", "[Z Y] [D A] same", "[X] [C] same", "[M] [] lost", "[] [B] gained"]
 }
 
 test "the later edition can come first" {
-  expect shown(products().comparable_groups("2010", "2000"))
-    == ["drinks/tea same", "fresh+dried/fruit same", "nuts/nuts same", "/tapes gained"]
+  expect shown_groups(products().comparable_groups("2010", "2000")) == [
+    "[drinks] [tea] same",
+    "[fresh dried] [fruit] same",
+    "[nuts] [nuts] same",
+    "[] [tapes] gained",
+  ]
 }
 
 test "an edition compared with itself has a group for each code" {
-  expect shown(rejoined().comparable_groups("2", "2")) == ["P/P same", "Q/Q same"]
+  expect shown_groups(rejoined().comparable_groups("2", "2")) == ["[P] [P] same", "[Q] [Q] same"]
 }
 
 test "a split that's undone covers the same ground" {
-  expect shown(rejoined().comparable_groups("1", "3")) == ["A/A same"]
+  expect shown_groups(rejoined().comparable_groups("1", "3")) == ["[A] [A] same"]
 }
 
 test "codes that met only in one that ended stay apart, and aren't the same" {
@@ -49,9 +58,9 @@ test "codes that met only in one that ended stay apart, and aren't the same" {
     ["X", "Y"],
     [("P", :continued("X")), ("Q", :ended), ("R", :continued("Y"))],
   )
-  expect shown(history.comparable_groups("1", "2")) == ["A+B/P+Q+R same"]
-  expect shown(history.comparable_groups("1", "3")) == ["A/X lost", "B/Y lost"]
-  expect shown(history.comparable_groups("3", "1")) == ["X/A gained", "Y/B gained"]
+  expect shown_groups(history.comparable_groups("1", "2")) == ["[A B] [P Q R] same"]
+  expect shown_groups(history.comparable_groups("1", "3")) == ["[A] [X] lost", "[B] [Y] lost"]
+  expect shown_groups(history.comparable_groups("3", "1")) == ["[X] [A] gained", "[Y] [B] gained"]
 }
 
 test "a code that takes in a new one has gained ground" {
@@ -59,7 +68,7 @@ test "a code that takes in a new one has gained ground" {
   history.add_edition("1", ["A"])
   history.add_edition("2", ["A", "N"], [("A", :continued("A"))])
   history.add_edition("3", ["A"], [("A", :merged("A")), ("N", :merged("A"))])
-  expect shown(history.comparable_groups("1", "3")) == ["A/A gained"]
+  expect shown_groups(history.comparable_groups("1", "3")) == ["[A] [A] gained"]
 }
 
 test "a split into one part loses ground, and a merge of one code gains it" {
@@ -67,9 +76,9 @@ test "a split into one part loses ground, and a merge of one code gains it" {
   history.add_edition("1", ["A"])
   history.add_edition("2", ["A"], [("A", :split(["A"]))])
   history.add_edition("3", ["A"], [("A", :merged("A"))])
-  expect shown(history.comparable_groups("1", "2")) == ["A/A lost"]
-  expect shown(history.comparable_groups("2", "3")) == ["A/A gained"]
-  expect shown(history.comparable_groups("1", "3")) == ["A/A lost_and_gained"]
+  expect shown_groups(history.comparable_groups("1", "2")) == ["[A] [A] lost"]
+  expect shown_groups(history.comparable_groups("2", "3")) == ["[A] [A] gained"]
+  expect shown_groups(history.comparable_groups("1", "3")) == ["[A] [A] lost_and_gained"]
 }
 
 test "an edition in between can say that a split lost ground, or that a merge gained some" {
@@ -81,7 +90,7 @@ test "an edition in between can say that a split lost ground, or that a merge ga
     [("A", :split(["A"])), ("B", :merged("M")), ("C", :merged("M"))],
   )
   history.add_edition("2", ["P", "Q", "M"], [("A", :split(["P", "Q"])), ("M", :merged("M"))])
-  expect shown(history.comparable_groups("1", "2")) == ["A/P+Q lost", "B+C/M gained"]
+  expect shown_groups(history.comparable_groups("1", "2")) == ["[A] [P Q] lost", "[B C] [M] gained"]
 }
 
 test "an edition in between can say that a part of a split gained ground" {
@@ -89,8 +98,8 @@ test "an edition in between can say that a part of a split gained ground" {
   history.add_edition("1", ["A"])
   history.add_edition("between", ["P", "Q"], [("A", :split(["P", "Q"]))])
   history.add_edition("2", ["P", "Q"], [("P", :merged("P")), ("Q", :continued("Q"))])
-  expect shown(history.comparable_groups("1", "between")) == ["A/P+Q same"]
-  expect shown(history.comparable_groups("1", "2")) == ["A/P+Q gained"]
+  expect shown_groups(history.comparable_groups("1", "between")) == ["[A] [P Q] same"]
+  expect shown_groups(history.comparable_groups("1", "2")) == ["[A] [P Q] gained"]
 }
 
 test "nothing is related across an empty edition" {
@@ -98,7 +107,7 @@ test "nothing is related across an empty edition" {
   history.add_edition("1", ["A"])
   history.add_edition("2", [], [("A", :ended)])
   history.add_edition("3", ["A"])
-  expect shown(history.comparable_groups("1", "3")) == ["A/ lost", "/A gained"]
+  expect shown_groups(history.comparable_groups("1", "3")) == ["[A] [] lost", "[] [A] gained"]
   expect history.comparable_groups("2", "2") == []
 }
 

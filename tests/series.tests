@@ -1,24 +1,18 @@
-import editions { History, SeriesGroup }
+import editions { History }
+import ./notation { shown_series }
 import ./samples { districts, reused }
-
-fn shown(groups: [SeriesGroup]) -> List<Text> {
-  groups.map(group => {
-    codes = group.editions.map(members => "[{members.codes.join(" ")}]")
-    (codes + group.steps.map(step => Text(step.name))).join(" ")
-  })
-}
 
 test "a series is oldest first, and counts a repeated name once" {
   groups = districts().series(["2021", "2001", "2011", "2001"])
-  expect shown(groups) == ["[A B] [A1 A2 B] [N M] same same", "[C] [C] [K] same same"]
+  expect shown_series(groups) == ["[A B] [A1 A2 B] [N M] same same", "[C] [C] [K] same same"]
   for group in groups {
     expect group.editions.map(members => members.edition) == ["2001", "2011", "2021"]
   }
 }
 
 test "one name gives each code its own group, and no names give no groups" {
-  expect shown(districts().series(["2021"])) == ["[K]", "[N]", "[M]"]
-  expect shown(districts().series(["2021", "2021"])) == ["[K]", "[N]", "[M]"]
+  expect shown_series(districts().series(["2021"])) == ["[K]", "[N]", "[M]"]
+  expect shown_series(districts().series(["2021", "2021"])) == ["[K]", "[N]", "[M]"]
   expect districts().series([]) == []
   expect History.new().series([]) == []
 }
@@ -29,7 +23,7 @@ test "every edition of a series has to exist" {
 }
 
 test "a break marks only its own step, and a reused code starts a new group" {
-  expect shown(reused().series(["1", "2", "3"]))
+  expect shown_series(reused().series(["1", "2", "3"]))
     == ["[P] [] [] lost same", "[Q] [Q] [Q] lost same", "[] [] [P] same gained"]
 }
 
@@ -38,8 +32,8 @@ test "codes that met only in an edition that isn't named stay apart" {
   history.add_edition("1", ["A", "B"])
   history.add_edition("2", ["C"], [("A", :merged("C")), ("B", :merged("C"))])
   history.add_edition("3", [], [("C", :ended)])
-  expect shown(history.series(["1", "2", "3"])) == ["[A B] [C] [] same lost"]
-  expect shown(history.series(["1", "3"])) == ["[A] [] lost", "[B] [] lost"]
+  expect shown_series(history.series(["1", "2", "3"])) == ["[A B] [C] [] same lost"]
+  expect shown_series(history.series(["1", "3"])) == ["[A] [] lost", "[B] [] lost"]
 }
 
 test "a later merge joins a code that lost ground to one that gained some" {
@@ -47,6 +41,7 @@ test "a later merge joins a code that lost ground to one that gained some" {
   history.add_edition("old", ["A", "B"])
   history.add_edition("middle", ["A", "B"], [("A", :split(["A"])), ("B", :merged("B"))])
   history.add_edition("new", ["C"], [("A", :merged("C")), ("B", :merged("C"))])
-  expect shown(history.series(["middle", "old"])) == ["[A] [A] lost", "[B] [B] gained"]
-  expect shown(history.series(["middle", "new", "old"])) == ["[A B] [A B] [C] lost_and_gained same"]
+  expect shown_series(history.series(["middle", "old"])) == ["[A] [A] lost", "[B] [B] gained"]
+  expect shown_series(history.series(["middle", "new", "old"]))
+    == ["[A B] [A B] [C] lost_and_gained same"]
 }

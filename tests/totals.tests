@@ -1,4 +1,5 @@
 import editions { EditionMap, Fate, GroupTotals, History, Overflow }
+import ./notation { shown_rows }
 import ./samples { districts, reused }
 
 const largest = Int.max_value()
@@ -57,8 +58,7 @@ test "codes with no value are listed, and leave their group with no total or cha
   expect rows[1] == all_totals(censuses())[1]
 
   ends = map.totals(["2001", "2021"], value => value)
-  expect ends.map(row => row.group.editions.map(members => members.codes))
-    == [[["A", "B"], ["N", "M"]], [["C"], ["K"]]]
+  expect shown_rows(ends) == ["[A B] [N M] same", "[C] [K] same"]
   expect ends.map(row => row.totals) == [[:sum(150), :sum(157)], [:sum(7), :sum(9)]]
   expect ends.map(row => row.changes) == [[7], [2]]
 }
@@ -76,10 +76,14 @@ test "a group has no change before it exists or after it's gone, but one whose v
   history.add_changes("2020", [("T", :ended)])
   history.add_changes("2030", new_codes: ["Z"])
   rows = all_totals(filled(history, [[10, 0, 3], [20, 0], [20, 0, 5]]))
-  expect rows.map(row => row.group.editions.map(members => members.codes))
-    == [[["A"], ["A"], ["A"]], [["E"], ["E"], ["E"]], [["T"], [], []], [[], [], ["Z"]]]
-  expect rows[2].group.steps == [:lost, :same] and rows[2].totals == [:sum(3), :sum(0), :sum(0)]
-  expect rows[3].group.steps == [:same, :gained] and rows[3].totals == [:sum(0), :sum(0), :sum(5)]
+  expect shown_rows(rows) == [
+    "[A] [A] [A] same same",
+    "[E] [E] [E] same same",
+    "[T] [] [] lost same",
+    "[] [] [Z] same gained",
+  ]
+  expect rows[2].totals == [:sum(3), :sum(0), :sum(0)]
+  expect rows[3].totals == [:sum(0), :sum(0), :sum(5)]
   expect rows.map(row => row.changes) == [[10, 0], [0, 0], [none, none], [none, none]]
 }
 
@@ -94,7 +98,7 @@ test "an edition in between that has no values takes away every change, unless i
   expect all_totals(map).map(row => row.changes) == [[none, none], [none, none]]
 
   rows = map.totals(["2010", "2020"], value => value)
-  expect rows.map(row => row.group.steps) == [[:lost], [:same]]
+  expect shown_rows(rows) == ["[A] [P Q] lost", "[B] [B] same"]
   expect rows.map(row => row.changes) == [[none], [10]]
 }
 
@@ -104,14 +108,12 @@ test "naming a later edition can take away an earlier step's change" {
   history.add_changes("2020", new_codes: ["N"])
   history.add_changes("2030", [("A", :merged("M")), ("N", :merged("M"))])
   map = filled(history, [[10], [20, 5], [30]])
-  pair = map.totals(["2010", "2020"], value => value)[0]
-  expect pair.group.editions.map(members => members.codes) == [["A"], ["A"]]
-  expect pair.changes == [10]
+  pair = map.totals(["2010", "2020"], value => value)
+  expect shown_rows(pair) == ["[A] [A] same", "[] [N] gained"]
+  expect pair[0].changes == [10]
 
   rows = all_totals(map)
-  expect rows.map(row => row.group.editions.map(members => members.codes))
-    == [[["A"], ["A", "N"], ["M"]]]
-  expect rows[0].group.steps == [:gained, :same]
+  expect shown_rows(rows) == ["[A] [A N] [M] gained same"]
   expect rows[0].totals == [:sum(10), :sum(25), :sum(30)]
   expect rows[0].changes == [none, 5]
 }

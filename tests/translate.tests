@@ -1,39 +1,36 @@
-import editions { History, Match }
+import editions { History }
+import ./notation { shown_matches }
 import ./samples { products, rejoined }
-
-fn shown(matches: [Match]) -> Text {
-  matches.map(found => "{found.edition} {found.code} {found.relation.name}").join(", ")
-}
 
 test "a renamed code is exact, in both directions and in its own edition" {
   history = products()
-  expect shown(history.translate("2000", "tea", "2020")) == "2020 drinks exact"
-  expect shown(history.translate("2020", "drinks", "2000")) == "2000 tea exact"
-  expect shown(history.translate("2000", "tea", "2000")) == "2000 tea exact"
+  expect shown_matches(history.translate("2000", "tea", "2020")) == ["2020 drinks exact"]
+  expect shown_matches(history.translate("2020", "drinks", "2000")) == ["2000 tea exact"]
+  expect shown_matches(history.translate("2000", "tea", "2000")) == ["2000 tea exact"]
 }
 
 test "a split overlaps its parts, and each part overlaps it" {
   history = products()
-  expect shown(history.translate("2000", "fruit", "2010"))
-    == "2010 fresh overlapping, 2010 dried overlapping"
-  expect shown(history.translate("2020", "fresh", "2000")) == "2000 fruit overlapping"
+  expect shown_matches(history.translate("2000", "fruit", "2010"))
+    == ["2010 fresh overlapping", "2010 dried overlapping"]
+  expect shown_matches(history.translate("2020", "fresh", "2000")) == ["2000 fruit overlapping"]
 }
 
 test "a merge overlaps its sources, and each source overlaps it" {
   history = products()
-  expect shown(history.translate("2000", "nuts", "2020")) == "2020 snacks overlapping"
-  expect shown(history.translate("2020", "snacks", "2000"))
-    == "2000 fruit overlapping, 2000 nuts overlapping"
+  expect shown_matches(history.translate("2000", "nuts", "2020")) == ["2020 snacks overlapping"]
+  expect shown_matches(history.translate("2020", "snacks", "2000"))
+    == ["2000 fruit overlapping", "2000 nuts overlapping"]
 }
 
 test "a split that's undone still isn't exact" {
-  expect shown(rejoined().translate("1", "A", "3")) == "3 A overlapping"
-  expect shown(rejoined().translate("3", "A", "1")) == "1 A overlapping"
+  expect shown_matches(rejoined().translate("1", "A", "3")) == ["3 A overlapping"]
+  expect shown_matches(rejoined().translate("3", "A", "1")) == ["1 A overlapping"]
 }
 
 test "a code that's reused after a gap is unrelated to its earlier meaning" {
-  expect shown(products().related("2000", "tapes")) == "2000 tapes exact"
-  expect shown(products().related("2020", "tapes")) == "2020 tapes exact"
+  expect shown_matches(products().related("2000", "tapes")) == ["2000 tapes exact"]
+  expect shown_matches(products().related("2020", "tapes")) == ["2020 tapes exact"]
 }
 
 test "codes can be swapped or reused in a single revision" {
@@ -44,14 +41,14 @@ test "codes can be swapped or reused in a single revision" {
     ["A", "B", "C"],
     [("A", :continued("B")), ("B", :continued("A")), ("C", :ended)],
   )
-  expect shown(history.related("1", "A")) == "1 A exact, 2 B exact"
-  expect shown(history.related("2", "A")) == "1 B exact, 2 A exact"
+  expect shown_matches(history.related("1", "A")) == ["1 A exact", "2 B exact"]
+  expect shown_matches(history.related("2", "A")) == ["1 B exact", "2 A exact"]
   expect history.translate("1", "C", "2") == [] and history.translate("2", "C", "1") == []
 }
 
 test "a code's relatives don't include its siblings" {
-  expect shown(products().related("2010", "dried"))
-    == "2000 fruit overlapping, 2010 dried exact, 2020 snacks overlapping"
+  expect shown_matches(products().related("2010", "dried"))
+    == ["2000 fruit overlapping", "2010 dried exact", "2020 snacks overlapping"]
 }
 
 test "an unknown edition or code is a failure" {
