@@ -1,6 +1,5 @@
-import editions { History }
 import ./notation { shown_groups }
-import ./samples { products, rejoined }
+import ./samples { products, rejoined, starting_with }
 
 test "groups grow only as far as the changes between the two editions need" {
   history = products()
@@ -19,8 +18,7 @@ test "groups grow only as far as the changes between the two editions need" {
 }
 
 test "the order is that of the lists, and not of the spellings or the fates" {
-  var history = History.new()
-  history.add_edition("1", ["D", "B", "C", "A"])
+  var history = starting_with("1", ["D", "B", "C", "A"])
   history.add_edition(
     "2",
     ["N", "Z", "X", "M", "Y"],
@@ -50,8 +48,7 @@ test "a split that's undone covers the same ground" {
 }
 
 test "codes that met only in one that ended stay apart, and aren't the same" {
-  var history = History.new()
-  history.add_edition("1", ["A", "B"])
+  var history = starting_with("1", ["A", "B"])
   history.add_edition("2", ["P", "Q", "R"], [("A", :split(["P", "Q"])), ("B", :split(["Q", "R"]))])
   history.add_edition(
     "3",
@@ -64,16 +61,14 @@ test "codes that met only in one that ended stay apart, and aren't the same" {
 }
 
 test "a code that takes in a new one has gained ground" {
-  var history = History.new()
-  history.add_edition("1", ["A"])
+  var history = starting_with("1", ["A"])
   history.add_edition("2", ["A", "N"], [("A", :continued("A"))])
   history.add_edition("3", ["A"], [("A", :merged("A")), ("N", :merged("A"))])
   expect shown_groups(history.comparable_groups("1", "3")) == ["[A] [A] gained"]
 }
 
 test "a split into one part loses ground, and a merge of one code gains it" {
-  var history = History.new()
-  history.add_edition("1", ["A"])
+  var history = starting_with("1", ["A"])
   history.add_edition("2", ["A"], [("A", :split(["A"]))])
   history.add_edition("3", ["A"], [("A", :merged("A"))])
   expect shown_groups(history.comparable_groups("1", "2")) == ["[A] [A] lost"]
@@ -82,8 +77,7 @@ test "a split into one part loses ground, and a merge of one code gains it" {
 }
 
 test "an edition in between can say that a split lost ground, or that a merge gained some" {
-  var history = History.new()
-  history.add_edition("1", ["A", "B", "C"])
+  var history = starting_with("1", ["A", "B", "C"])
   history.add_edition(
     "between",
     ["A", "M"],
@@ -94,8 +88,7 @@ test "an edition in between can say that a split lost ground, or that a merge ga
 }
 
 test "an edition in between can say that a part of a split gained ground" {
-  var history = History.new()
-  history.add_edition("1", ["A"])
+  var history = starting_with("1", ["A"])
   history.add_edition("between", ["P", "Q"], [("A", :split(["P", "Q"]))])
   history.add_edition("2", ["P", "Q"], [("P", :merged("P")), ("Q", :continued("Q"))])
   expect shown_groups(history.comparable_groups("1", "between")) == ["[A] [P Q] same"]
@@ -103,8 +96,7 @@ test "an edition in between can say that a part of a split gained ground" {
 }
 
 test "nothing is related across an empty edition" {
-  var history = History.new()
-  history.add_edition("1", ["A"])
+  var history = starting_with("1", ["A"])
   history.add_edition("2", [], [("A", :ended)])
   history.add_edition("3", ["A"])
   expect shown_groups(history.comparable_groups("1", "3")) == ["[A] [] lost", "[] [A] gained"]

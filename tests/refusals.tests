@@ -1,5 +1,6 @@
 // Checks that a refusal names a real mistake, by rules that share nothing with the claims.
-import editions { Fate, History, Refusal }
+import editions { Fate, Refusal }
+import ./samples { starting_with }
 
 type Letter = a | b | c
 
@@ -52,8 +53,7 @@ test "a refusal names a mistake that was made, however many there are" (
   if forgotten is some(letter) { fates.retain(((source, _)) => source != letter.name) }
   if extra is some((letter, choice)) { fates.push((letter.name, choice.fate())) }
 
-  var history = History.new()
-  history.add_edition("1", earlier)
+  var history = starting_with("1", earlier)
   history.add_edition("2", codes, fates) catch refusal { expect is_true(refusal, codes, fates) }
 }
 
@@ -96,8 +96,7 @@ test "changes are refused just when they have a mistake, and the refusal names o
   }
 
   new_codes: List<Text> = letters.filter_map(letter => letter?.name)
-  var history = History.new()
-  history.add_edition("1", earlier)
+  var history = starting_with("1", earlier)
   history.add_changes("2", fates, new_codes) catch refusal {
     expect mistakes(fates, new_codes).has(refusal)
 

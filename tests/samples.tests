@@ -9,8 +9,7 @@ pub fn starting_with(name: Str, codes: [Text]) -> History {
 // Tea is renamed. Fruit splits, and one of its parts later merges with nuts. The code for tapes
 // ends, and is later used for something new.
 pub fn products() -> History {
-  var history = History.new()
-  history.add_edition("2000", ["tea", "fruit", "nuts", "tapes"])
+  var history = starting_with("2000", ["tea", "fruit", "nuts", "tapes"])
   history.add_edition(
     "2010",
     ["drinks", "fresh", "dried", "nuts"],
@@ -38,8 +37,7 @@ pub fn products() -> History {
 
 // A splits in edition 2, and its parts merge into A again in edition 3.
 pub fn rejoined() -> History {
-  var history = History.new()
-  history.add_edition("1", ["A"])
+  var history = starting_with("1", ["A"])
   history.add_edition("2", ["P", "Q"], [("A", :split(["P", "Q"]))])
   history.add_edition("3", ["A"], [("P", :merged("A")), ("Q", :merged("A"))])
   history
@@ -47,8 +45,7 @@ pub fn rejoined() -> History {
 
 // A splits, and one of its parts then merges with B. C is only renamed.
 pub fn districts() -> History {
-  var history = History.new()
-  history.add_edition("2001", ["A", "B", "C"])
+  var history = starting_with("2001", ["A", "B", "C"])
   history.add_edition(
     "2011",
     ["A1", "A2", "B", "C"],
@@ -64,8 +61,7 @@ pub fn districts() -> History {
 
 // P ends and Q shrinks in edition 2. Edition 3 uses P for something new.
 pub fn reused() -> History {
-  var history = History.new()
-  history.add_edition("1", ["P", "Q"])
+  var history = starting_with("1", ["P", "Q"])
   history.add_edition("2", ["Q"], [("P", :ended), ("Q", :split(["Q"]))])
   history.add_edition("3", ["P", "Q"], [("Q", :continued("Q"))])
   history

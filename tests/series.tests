@@ -1,6 +1,6 @@
 import editions { History }
 import ./notation { shown_series }
-import ./samples { districts, reused }
+import ./samples { districts, reused, starting_with }
 
 test "a series is oldest first, and counts a repeated name once" {
   groups = districts().series(["2021", "2001", "2011", "2001"])
@@ -28,8 +28,7 @@ test "a break marks only its own step, and a reused code starts a new group" {
 }
 
 test "codes that met only in an edition that isn't named stay apart" {
-  var history = History.new()
-  history.add_edition("1", ["A", "B"])
+  var history = starting_with("1", ["A", "B"])
   history.add_edition("2", ["C"], [("A", :merged("C")), ("B", :merged("C"))])
   history.add_edition("3", [], [("C", :ended)])
   expect shown_series(history.series(["1", "2", "3"])) == ["[A B] [C] [] same lost"]
@@ -37,8 +36,7 @@ test "codes that met only in an edition that isn't named stay apart" {
 }
 
 test "a later merge joins a code that lost ground to one that gained some" {
-  var history = History.new()
-  history.add_edition("old", ["A", "B"])
+  var history = starting_with("old", ["A", "B"])
   history.add_edition("middle", ["A", "B"], [("A", :split(["A"])), ("B", :merged("B"))])
   history.add_edition("new", ["C"], [("A", :merged("C")), ("B", :merged("C"))])
   expect shown_series(history.series(["middle", "old"])) == ["[A] [A] lost", "[B] [B] gained"]

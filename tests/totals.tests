@@ -1,6 +1,6 @@
 import editions { EditionMap, Fate, GroupTotals, History, Overflow }
 import ./notation { shown_rows }
-import ./samples { districts, reused }
+import ./samples { districts, reused, starting_with }
 
 const largest = Int.max_value()
 const smallest = Int.min_value()
@@ -20,8 +20,7 @@ fn censuses() -> EditionMap<Int> {
 }
 
 fn merger(sources: [Text], target: Str) -> History {
-  var history = History.new()
-  history.add_edition("1", sources)
+  var history = starting_with("1", sources)
   history.add_edition("2", [target], sources.map(code => (code, Fate.merged(target))))
   history
 }
@@ -71,8 +70,7 @@ test "only a step that's the same has a change, and no codes add up to 0" {
 }
 
 test "a group has no change before it exists or after it's gone, but one whose values are 0 does" {
-  var history = History.new()
-  history.add_edition("2010", ["A", "E", "T"])
+  var history = starting_with("2010", ["A", "E", "T"])
   history.add_changes("2020", [("T", :ended)])
   history.add_changes("2030", new_codes: ["Z"])
   rows = all_totals(filled(history, [[10, 0, 3], [20, 0], [20, 0, 5]]))
@@ -88,8 +86,7 @@ test "a group has no change before it exists or after it's gone, but one whose v
 }
 
 test "an edition in between that has no values takes away every change, unless it's left out" {
-  var history = History.new()
-  history.add_edition("2010", ["A", "B"])
+  var history = starting_with("2010", ["A", "B"])
   history.add_changes("between", [("A", :split(["A"]))])
   history.add_changes("2020", [("A", :split(["P", "Q"]))])
   var map = EditionMap<Int>.new(history)
@@ -103,8 +100,7 @@ test "an edition in between that has no values takes away every change, unless i
 }
 
 test "naming a later edition can take away an earlier step's change" {
-  var history = History.new()
-  history.add_edition("2010", ["A"])
+  var history = starting_with("2010", ["A"])
   history.add_changes("2020", new_codes: ["N"])
   history.add_changes("2030", [("A", :merged("M")), ("N", :merged("M"))])
   map = filled(history, [[10], [20, 5], [30]])

@@ -1,6 +1,6 @@
 import editions { History }
 import ./notation { shown_matches }
-import ./samples { products, rejoined }
+import ./samples { products, rejoined, starting_with }
 
 test "a renamed code is exact, in both directions and in its own edition" {
   history = products()
@@ -34,8 +34,7 @@ test "a code that's reused after a gap is unrelated to its earlier meaning" {
 }
 
 test "codes can be swapped or reused in a single revision" {
-  var history = History.new()
-  history.add_edition("1", ["A", "B", "C"])
+  var history = starting_with("1", ["A", "B", "C"])
   history.add_edition(
     "2",
     ["A", "B", "C"],

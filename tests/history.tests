@@ -1,6 +1,8 @@
+import editions { History, Unknown }
+import ./samples { starting_with }
+
 test "editions and codes keep their order" {
-  var history = History.new()
-  history.add_edition("old", ["B", "A"])
+  var history = starting_with("old", ["B", "A"])
   history.add_edition("new", ["Z", "A"], [("A", :continued("A")), ("B", :ended)])
   expect history.editions() == ["old", "new"]
   expect history.codes("old") == ["B", "A"] and history.codes("new") == ["Z", "A"]
@@ -17,8 +19,7 @@ test "an edition accounts for the one just before it" {
 }
 
 test "a refused edition changes nothing, and can be tried again" {
-  var history = History.new()
-  history.add_edition("1", ["A"])
+  var history = starting_with("1", ["A"])
   before = history
   expect history.add_edition("1", [], [("A", :ended)]) fails :duplicate_edition("1")
   expect history.add_edition("2", ["A"]) fails :unaccounted(["A"])
