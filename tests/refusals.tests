@@ -17,22 +17,58 @@ fn Choice.fate(self) -> Fate {
   }
 }
 
-fn is_true(refusal: Refusal, codes: [Text], fates: [(Text, Fate)]) -> Bool {
-  sources = fates.map(((source, _)) => source)
-  targets = fates.flat_map(((_, fate)) => fate.targets())
-  match refusal {
-    :duplicate_edition(_) | :list_mismatch(_, _) => false
-    :target_without_fate(_) | :new_code_carries_on(_) | :new_code_is_target(_) => false
-    :duplicate_code(code) => repeats(codes, code)
-    :unknown_source(code) => sources.has(code) and not earlier.has(code)
-    :duplicate_fate(code) => repeats(sources, code)
-    :unaccounted(missing) =>
-      not missing.is_empty() and missing == earlier.filter(code => not sources.has(code))
-    :invalid_split(code) => fates.any(((source, fate)) => source == code and is_bad_split(fate))
-    :unknown_target(code) => targets.has(code) and not codes.has(code)
-    :shared_continuation(code) =>
-      fates.any(((_, fate)) => fate == :continued(code)) and repeats(targets, code)
+// Every reason there is to refuse an edition that's stated in full.
+fn mistakes_in_full(codes: [Text], fates: [(Text, Fate)]) -> List<Refusal> {
+  var found = mistakes_either_way(codes, fates)
+  if not without_fates(fates).is_empty() { found.push(:unaccounted(without_fates(fates))) }
+  for code in targets_of(fates) {
+    if not codes.has(code) { found.push(:unknown_target(code)) }
   }
+
+  found
+}
+
+// Every reason there is to refuse an edition's changes.
+fn mistakes_in_changes(fates: [(Text, Fate)], new_codes: [Text]) -> List<Refusal> {
+  (unchanged, targets) = (without_fates(fates), targets_of(fates))
+  var found = mistakes_either_way(new_codes, fates)
+  for code in targets {
+    if unchanged.has(code) { found.push(:target_without_fate(code)) }
+  }
+
+  for code in new_codes {
+    if unchanged.has(code) { found.push(:new_code_carries_on(code)) }
+    if targets.has(code) { found.push(:new_code_is_target(code)) }
+  }
+
+  found
+}
+
+// What's wrong with the codes and fates that were given, whichever way their edition is added.
+fn mistakes_either_way(codes: [Text], fates: [(Text, Fate)]) -> List<Refusal> {
+  var found = List<Refusal>()
+  for code in codes {
+    if repeats(codes, code) { found.push(:duplicate_code(code)) }
+  }
+
+  for (source, fate) in fates {
+    if not earlier.has(source) { found.push(:unknown_source(source)) }
+    if repeats(sources_of(fates), source) { found.push(:duplicate_fate(source)) }
+    if is_bad_split(fate) { found.push(:invalid_split(source)) }
+    if fate is :continued(code) and repeats(targets_of(fates), code) {
+      found.push(:shared_continuation(code))
+    }
+  }
+
+  found
+}
+
+fn sources_of(fates: [(Text, Fate)]) -> List<Text> { fates.map(((source, _)) => source) }
+
+fn targets_of(fates: [(Text, Fate)]) -> List<Text> { fates.flat_map(((_, fate)) => fate.targets()) }
+
+fn without_fates(fates: [(Text, Fate)]) -> List<Text> {
+  earlier.filter(code => not sources_of(fates).has(code))
 }
 
 fn repeats(codes: [Text], code: Text) -> Bool { codes.count(other => other == code) > 1 }
@@ -54,35 +90,9 @@ test "a refusal names a mistake that was made, however many there are" (
   if extra is some((letter, choice)) { fates.push((letter.name, choice.fate())) }
 
   var history = starting_with("1", earlier)
-  history.add_edition("2", codes, fates) catch refusal { expect is_true(refusal, codes, fates) }
-}
-
-// Every reason there is to refuse these changes.
-fn mistakes(fates: [(Text, Fate)], new_codes: [Text]) -> List<Refusal> {
-  sources = fates.map(((source, _)) => source)
-  targets = fates.flat_map(((_, fate)) => fate.targets())
-  unchanged = earlier.filter(code => not sources.has(code))
-  var found = List<Refusal>()
-  for (source, fate) in fates {
-    if not earlier.has(source) { found.push(:unknown_source(source)) }
-    if repeats(sources, source) { found.push(:duplicate_fate(source)) }
-    if is_bad_split(fate) { found.push(:invalid_split(source)) }
-    if fate is :continued(code) and repeats(targets, code) {
-      found.push(:shared_continuation(code))
-    }
+  history.add_edition("2", codes, fates) catch refusal {
+    expect mistakes_in_full(codes, fates).has(refusal)
   }
-
-  for code in targets {
-    if unchanged.has(code) { found.push(:target_without_fate(code)) }
-  }
-
-  for code in new_codes {
-    if repeats(new_codes, code) { found.push(:duplicate_code(code)) }
-    if unchanged.has(code) { found.push(:new_code_carries_on(code)) }
-    if targets.has(code) { found.push(:new_code_is_target(code)) }
-  }
-
-  found
 }
 
 test "changes are refused just when they have a mistake, and the refusal names one" (
@@ -98,7 +108,7 @@ test "changes are refused just when they have a mistake, and the refusal names o
   new_codes: List<Text> = letters.filter_map(letter => letter?.name)
   var history = starting_with("1", earlier)
   history.add_changes("2", fates, new_codes) catch refusal {
-    expect mistakes(fates, new_codes).has(refusal)
+    expect mistakes_in_changes(fates, new_codes).has(refusal)
 
     // That mistake comes before any in a list.
     listed: List<Text> = list.map(letter => letter.name)
@@ -106,5 +116,5 @@ test "changes are refused just when they have a mistake, and the refusal names o
     return
   }
 
-  expect mistakes(fates, new_codes) == []
+  expect mistakes_in_changes(fates, new_codes) == []
 }
