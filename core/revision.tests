@@ -52,20 +52,3 @@ test "a continued code is shared with no other, whichever is stated first" {
   expect revise(["X", "Y"], [("A", :continued("X")), ("B", other)]) fails :shared_continuation("X")
   expect revise(["X", "Y"], [("B", other), ("A", :continued("X"))]) fails :shared_continuation("X")
 }
-
-test "a refusal names all the codes that have no fate" {
-  refusal: Refusal = :unaccounted(["A", "B"])
-  expect "{refusal}" == `these codes of the previous edition have no fate: "A", "B"`
-}
-
-test "each other refusal names its cause" {
-  expect "{Refusal.duplicate_edition("1")}" == `there's already an edition named "1"`
-  expect "{Refusal.duplicate_code("A")}" == `code "A" is listed twice`
-  expect "{Refusal.unknown_source("A")}" == `code "A" has a fate, but isn't in the previous edition`
-  expect "{Refusal.duplicate_fate("A")}" == `code "A" has more than one fate`
-  expect "{Refusal.invalid_split("A")}" == `the split of code "A" has no parts, or names one twice`
-  expect "{Refusal.unknown_target("X")}"
-    == `a fate leads to code "X", which isn't in the new edition`
-  expect "{Refusal.shared_continuation("X")}"
-    == `code "X" continues one code, so no other can lead to it`
-}

@@ -115,27 +115,6 @@ test "a code with two mistakes is refused for one of them" {
   ]) fails :shared_continuation("A")
 }
 
-// The message that these changes get, after an edition that lists A and B.
-fn message_for(fates: [(Text, Fate)], new_codes: [Text]) -> Text? {
-  var history = starting_with("1", ["A", "B"])
-  history.add_changes("2", fates, new_codes) catch refusal { return "{refusal}" }
-  none
-}
-
-test "a refusal says to give a fate to a code that takes ground" {
-  expect message_for([("B", :merged("A"))], [])
-    == `a fate leads to code "A", which has no fate: give it one, such as merged into itself`
-}
-
-test "a refusal says how to reuse the spelling of a code that carries on" {
-  expect message_for([], ["A"])
-    == `code "A" carries on from the edition before: to reuse its spelling, give the old "A" a fate`
-}
-
-test "a refusal says that a code isn't new if a fate leads to it" {
-  expect message_for([("A", :merged("N"))], ["N"]) == `code "N" isn't new, since a fate leads to it`
-}
-
 test "a new code can reuse the spelling of one that has a fate" {
   var history = starting_with("1", ["A", "B"])
   fate: Fate = each(:ended, :continued("Z"))

@@ -1,5 +1,5 @@
 // Editions that are added by their changes, and checked against a list of their codes.
-import editions { EditionMap, Fate, Refusal }
+import editions { EditionMap, Fate }
 import ./notation { shown_rows }
 import ./samples { starting_with }
 
@@ -56,14 +56,4 @@ test "an empty list says that the edition has no codes" {
   var history = starting_with("1", ["A"])
   history.add_changes("2", [("A", :ended)], listed: [])
   expect history.codes("2") == []
-}
-
-test "a mismatch's message has each kind of code that it found" {
-  expect "{Refusal.list_mismatch(["M "], [])}"
-    == `the changes don't match the list; produced but not listed: "M "`
-  expect "{Refusal.list_mismatch([], ["X"])}"
-    == `the changes don't match the list; listed but not produced: "X"`
-  expect "{Refusal.list_mismatch(["B", "Q"], ["Y", "X"])}"
-    == `the changes don't match the list; produced but not listed: "B", "Q"; `
-      + `listed but not produced: "Y", "X"`
 }

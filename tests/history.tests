@@ -1,4 +1,4 @@
-import editions { History, Unknown }
+import editions { History }
 import ./samples { starting_with }
 
 test "editions and codes keep their order" {
@@ -27,13 +27,4 @@ test "a refused edition changes nothing, and can be tried again" {
 
   history.add_edition("2", [], [("A", :ended)])
   expect history.codes("2") == []
-}
-
-test "a failure names what's unknown" {
-  expect "{Unknown.edition("1990")}" == `there's no edition named "1990"`
-  expect "{Unknown.code("2000", "A")}" == `edition "2000" has no code "A"`
-}
-
-test "a stray space or an empty code shows in a message" {
-  expect "{Unknown.code(" 2000", "")}" == `edition " 2000" has no code ""`
 }

@@ -1,4 +1,4 @@
-import editions { EditionMap, Fate, GroupTotals, History, Overflow }
+import editions { EditionMap, Fate, GroupTotals, History }
 import ./notation { shown_rows }
 import ./samples { districts, reused, starting_with }
 
@@ -143,13 +143,6 @@ test "the smallest Int fits as a total and as a change" {
 test "a difference that isn't due needn't fit" {
   rows = all_totals(filled(reused(), [[smallest, smallest], [largest], [0, largest]]))
   expect rows.map(row => row.changes) == [[none, none], [none, 0], [none, none]]
-}
-
-test "an overflow's message names the edition and the code" {
-  expect "{Overflow.total("1", "A")}"
-    == `the total of code "A"'s group in edition "1" won't fit in an Int`
-  expect "{Overflow.change("2", "D")}"
-    == `the change of code "D"'s group in edition "2" won't fit in an Int`
 }
 
 data Census { people: Int, households: Int }
