@@ -128,3 +128,11 @@ test "a code that's said to continue as itself is listed after those that carry 
   expect history.codes("2") == ["B", "A"]
   expect shown_matches(history.translate("1", "A", "2")) == ["2 A exact"]
 }
+
+test "names and codes are compared byte for byte" {
+  var history = starting_with("1", ["01", "1", "a", "A"])
+  history.add_changes("01", [("1", :ended), ("a", :continued("b"))])
+  expect history.codes("01") == ["01", "A", "b"]
+  expect shown_groups(history.comparable_groups("1", "01"))
+    == ["[01] [01] same", "[1] [] lost", "[a] [b] same", "[A] [A] same"]
+}

@@ -1,6 +1,6 @@
 // Editions that are added by their changes, and checked against a list of their codes.
-import editions { EditionMap, Fate }
-import ./notation { shown_rows }
+import editions { EditionMap, Fate, History }
+import ./notation { shown_entries, shown_rows }
 import ./samples { starting_with }
 
 fn four_tens() -> EditionMap<Int> {
@@ -56,4 +56,22 @@ test "an empty list says that the edition has no codes" {
   var history = starting_with("1", ["A"])
   history.add_changes("2", [("A", :ended)], listed: [])
   expect history.codes("2") == []
+}
+
+test "two codes can swap spellings, though the list stays alike" {
+  var map = EditionMap<Int>.new(starting_with("1", ["A", "B", "C"]))
+  map.put("1", "A", 1)
+  map.put("1", "B", 2)
+  map.add_changes("2", [("A", :continued("B")), ("B", :continued("A"))], listed: ["A", "B", "C"])
+  expect map.history.codes("2") == ["C", "B", "A"]
+  expect shown_entries(map.lookup("2", "A")) == ["1 B exact 2"]
+}
+
+test "the first edition can be checked against a list" {
+  var history = History.new()
+  expect history.add_changes("1", [], ["X", "Y"], listed: ["Y"]) fails :list_mismatch(["X"], [])
+  expect history.editions() == []
+
+  history.add_changes("1", [], ["X", "Y"], listed: ["Y", "X"])
+  expect history.codes("1") == ["X", "Y"]
 }

@@ -1,6 +1,6 @@
 import editions { EditionMap }
-import ./notation { shown_entries }
-import ./samples { products }
+import ./notation { shown_entries, shown_rows }
+import ./samples { products, starting_with }
 
 test "a value is stored, replaced and removed under its own key" {
   var labels = EditionMap<Text>.new(products())
@@ -52,4 +52,31 @@ test "a key has to be a code of its edition" {
   expect sales.get("2010", "tea") fails :code("2010", "tea")
   expect sales.remove("1990", "tea") fails :edition("1990")
   expect sales.lookup("1990", "tea") fails :edition("1990")
+}
+
+test "a map keeps its own copy of the history" {
+  var history = starting_with("1", ["A"])
+  var map = EditionMap<Int>.new(history)
+  history.add_edition("2", [], [("A", :ended)])
+  expect map.history.editions() == ["1"]
+
+  map.add_edition("2", ["B"], [("A", :continued("B"))])
+  expect map.history.codes("2") == ["B"] and history.codes("2") == []
+}
+
+test "a merge that's undone leaves its codes related" {
+  var history = starting_with("1", ["A", "B"])
+  history.add_edition("2", ["M"], [("A", :merged("M")), ("B", :merged("M"))])
+  history.add_edition("3", ["A", "B"], [("M", :split(["A", "B"]))])
+  var map = EditionMap<Int>.new(history)
+  for (edition, code, value) in [("1", "A", 1), ("1", "B", 2), ("3", "A", 4), ("3", "B", 8)] {
+    map.put(edition, code, value)
+  }
+
+  expect shown_entries(map.lookup("3", "A"))
+    == ["1 A overlapping 1", "1 B overlapping 2", "3 A exact 4"]
+
+  rows = map.totals(["1", "3"], value => value)
+  expect shown_rows(rows) == ["[A B] [A B] same"]
+  expect rows[0].totals == [:sum(3), :sum(12)] and rows[0].changes == [9]
 }

@@ -65,3 +65,9 @@ test "an overflow's message names the edition and the code" {
   expect "{Overflow.change("2", "D")}"
     == `the change of code "D"'s group in edition "2" won't fit in an Int`
 }
+
+test "a double quote in a code isn't escaped" {
+  var history = starting_with("1", [`5"`])
+  expect history.add_edition("2", []) fails refusal
+    and "{refusal}" == `these codes of the previous edition have no fate: "5""`
+}

@@ -114,6 +114,21 @@ test "naming a later edition can take away an earlier step's change" {
   expect rows[0].changes == [none, 5]
 }
 
+test "naming an earlier edition can take away a later step's change" {
+  var history = starting_with("2000", ["M"])
+  history.add_changes("2010", [("M", :split(["A", "T"]))])
+  history.add_changes("2020", [("T", :ended)])
+  map = filled(history, [[12], [10, 5], [20]])
+  pair = map.totals(["2010", "2020"], value => value)
+  expect shown_rows(pair) == ["[A] [A] same", "[T] [] lost"]
+  expect pair.map(row => row.changes) == [[10], [none]]
+
+  rows = all_totals(map)
+  expect shown_rows(rows) == ["[M] [A T] [A] same lost"]
+  expect rows[0].totals == [:sum(12), :sum(15), :sum(20)]
+  expect rows[0].changes == [3, none]
+}
+
 test "a total or a change that's due and won't fit fails the call" {
   var map = filled(merger(["A", "B", "C"], "D"), [[largest, 1, -1], [0]])
   expect all_totals(map)[0].totals == [:sum(largest), :sum(0)]
@@ -143,6 +158,15 @@ test "the smallest Int fits as a total and as a change" {
 test "a difference that isn't due needn't fit" {
   rows = all_totals(filled(reused(), [[smallest, smallest], [largest], [0, largest]]))
   expect rows.map(row => row.changes) == [[none, none], [none, 0], [none, none]]
+}
+
+test "an edition's whole total needn't fit, but a group's has to" {
+  var history = starting_with("1", ["A", "B"])
+  history.add_changes("2")
+  var map = filled(history, [[largest, largest], [largest, largest]])
+  map.add_changes("3", [("A", :merged("M")), ("B", :merged("M"))])
+  expect map.totals(["1", "2"], value => value).map(row => row.changes) == [[0], [0]]
+  expect map.totals(["2", "3"], value => value) fails :total("2", "A")
 }
 
 data Census { people: Int, households: Int }
