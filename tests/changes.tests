@@ -115,6 +115,33 @@ test "a code with two mistakes is refused for one of them" {
   ]) fails :shared_continuation("A")
 }
 
+test "a mistake in the name comes first, then one in a fate, in a new code and in a target" {
+  var history = starting_with("1", ["A", "B"])
+  fates: List<(Text, Fate)> = [("B", :merged("A")), ("Q", :ended)]
+  expect history.add_changes("1", fates, ["N", "N"]) fails :duplicate_edition("1")
+  expect history.add_changes("2", fates, ["N", "N"]) fails :unknown_source("Q")
+  expect history.add_changes("2", fates[..1], ["N", "N"]) fails :duplicate_code("N")
+  expect history.add_changes("2", fates[..1], ["N"]) fails :target_without_fate("A")
+}
+
+test "of several codes that aren't new, the first that the edition already has is reported" {
+  var history = starting_with("1", ["A"])
+  expect history.add_changes("2", new_codes: ["N", "A", "N"]) fails :new_code_carries_on("A")
+  expect history.add_changes("2", new_codes: ["N", "N", "A"]) fails :duplicate_code("N")
+  expect history.add_changes("2", new_codes: ["A", "N", "N", "A"]) fails :duplicate_code("A")
+}
+
+test "of several fates that lead to a code that can't take their ground, the first is reported" {
+  var history = starting_with("1", ["A", "B", "C", "D"])
+  sharing: List<(Text, Fate)> = [("A", :continued("X")), ("B", :merged("X"))]
+  absorbing: List<(Text, Fate)> = [("C", :merged("D"))]
+  expect history.add_changes("2", sharing + absorbing) fails :shared_continuation("X")
+  expect history.add_changes("2", absorbing + sharing) fails :target_without_fate("D")
+
+  between = sharing[..1] + absorbing + sharing[1..]
+  expect history.add_changes("2", between) fails :target_without_fate("D")
+}
+
 test "a new code can reuse the spelling of one that has a fate" {
   var history = starting_with("1", ["A", "B"])
   fate: Fate = each(:ended, :continued("Z"))
