@@ -1,7 +1,7 @@
 // The successive editions of one code list.
 
-part history/adding
-part proofs/adding, proofs/ground, proofs/history, proofs/links
+part history/adding, history/chains, history/translating
+part proofs/adding, proofs/chains, proofs/ground, proofs/links
 
 import ./changes {
   are_all_codes, are_all_fates, are_consistent, are_new, carries_on, is_produced,
@@ -29,9 +29,6 @@ pub type History { names: Set<Text>, revisions: List<Revision> } where names.siz
       @revisions[at].forward.has(code) == @revisions[at - 1].backward.has(code)
     }
   }
-
-// A code that's related to the one that was asked about.
-pub data Match { edition: Text, code: Text, relation: Relation }
 
 // A name that was never registered. It's a failure, so that a slip can't pass for an ended code.
 pub type Unknown = edition(Text) | code(edition: Text, code: Text)
@@ -62,92 +59,6 @@ pub fn History.codes(self, edition: Str) -> List<Text> fails Unknown {
   }
 
   @revisions[@position(edition)].backward.keys()
-}
-
-// The codes of the edition `into` that are related to a code, in the order that they were listed.
-// That edition may be earlier or later. There are none if the code's ground isn't covered there.
-pub fn History.translate(self, edition: Str, code: Str, into: Str) -> List<Match> fails Unknown {
-  claim succeeds == (@has_code(edition, code) and @names.has(into))
-  claim if succeeds {
-    every found: Match {
-      result.has(found) == (found.edition == into and @is_match(edition, code, found))
-    }
-  }
-
-  claim if succeeds { @is_in_order(result) }
-  claim if succeeds { result.all_distinct(found => found.code) }
-
-  start = @locate(edition, code)
-  end = @position(into)
-  proof linked_is_listed(self, start, code, end)
-  @matches(end, @traces(start, code, end)[(end - start).abs()])
-}
-
-// A code's translations into every edition, oldest first, including the code itself.
-pub fn History.related(self, edition: Str, code: Str) -> List<Match> fails Unknown {
-  claim succeeds == @has_code(edition, code)
-  claim if succeeds {
-    every found in result { @has_code(found.edition, found.code) }
-  }
-
-  claim if succeeds {
-    every found: Match { result.has(found) == @is_match(edition, code, found) }
-  }
-
-  claim if succeeds { @is_in_order(result) }
-  claim if succeeds { result.all_distinct(found => (found.edition, found.code)) }
-
-  @related_between(edition, code, 0, @revisions.size - 1)
-}
-
-// A code's translations into the editions at positions `first` to `last`, oldest first.
-internal fn History.related_between(
-  self,
-  edition: Str,
-  code: Str,
-  first: Int,
-  last: Int,
-) -> List<Match> fails Unknown {
-  require 0 <= first, last < @revisions.size
-  claim succeeds == @has_code(edition, code)
-  claim if succeeds {
-    every found in result { @has_code(found.edition, found.code) }
-  }
-
-  claim if succeeds {
-    every found: Match {
-      result.has(found)
-        == (@is_match(edition, code, found)
-          and @names.position(found.edition) is some(end)
-          and first <= end <= last)
-    }
-  }
-
-  claim if succeeds { @is_in_order(result) }
-  claim if succeeds { result.all_distinct(found => (found.edition, found.code)) }
-
-  start = @locate(edition, code)
-  earlier = @traces(start, code, min(first, start))
-  later = @traces(start, code, max(last, start))
-
-  var related = List<Match>()
-  for at in first..last + 1 {
-    invariant every found: Match {
-      related.has(found)
-        == (@is_match(edition, code, found)
-          and @names.position(found.edition) is some(end)
-          and first <= end < at)
-    }
-
-    invariant @is_in_order(related)
-
-    reached = if at < start { earlier[start - at] } else { later[at - start] }
-    prove @is_trace(start, code, at, reached)
-    proof linked_is_listed(self, start, code, at)
-    related.append(@matches(at, reached))
-  }
-
-  related
 }
 
 // Divides the codes of two editions into the smallest groups that keep related codes together.
@@ -316,46 +227,6 @@ internal fn History.locate(self, edition: Str, code: Str) -> Int fails Unknown {
   at
 }
 
-// Where a code has led in each edition on the way from `start` to `end`, including both.
-fn History.traces(self, start: Int, code: Text, end: Int) -> List<Trace> {
-  require 0 <= start < @revisions.size, 0 <= end < @revisions.size
-  proved require @revisions[start].backward.has(code)
-  claim result.size == (end - start).abs() + 1
-  claim every step, reached in result {
-    @is_trace(start, code, if start <= end { start + step } else { start - step }, reached)
-  }
-
-  traces = follow(@route(start, end), code)
-  prove every step in 0..traces.size {
-    @is_trace(start, code, if start <= end { start + step } else { start - step }, traces[step])
-  } by {
-    if start <= end {
-      traced_forward(self, start, code, traces, step)
-    } else {
-      traced_backward(self, start, code, traces, step)
-    }
-  }
-
-  traces
-}
-
-// The fates that lead from one edition to another, forward or backward in time.
-fn History.route(self, start: Int, end: Int) -> List<read Fates> {
-  require 0 <= start < @revisions.size, 0 <= end < @revisions.size
-  claim @is_route(start, end, result)
-  claim is_unbroken(result)
-  claim every code, _ in @revisions[start].backward { can_follow(result, code) }
-
-  var route = List<read Fates>()
-  if start <= end {
-    for at in start..end { route.push(@revisions[at + 1].forward) }
-  } else {
-    for at in reverse end..start { route.push(@revisions[at + 1].backward) }
-  }
-
-  route
-}
-
 fn History.side(self, start: Int, end: Int) -> Side {
   require 0 <= start < @revisions.size, 0 <= end < @revisions.size
   claim result.is_valid() and @is_route(start, end, result.route)
@@ -404,79 +275,6 @@ fn History.step(self, start: Int, end: Int) -> Step fails Unknown {
     groups: @comparable_groups(@names.key_at(start), @names.key_at(end)),
     lost: uncovered_codes(there),
     gained: uncovered_codes(back),
-  }
-}
-
-fn History.matches(self, at: Int, reached: Trace) -> List<Match> {
-  require 0 <= at < @revisions.size
-  proved require every code in reached.codes { @revisions[at].backward.has(code) }
-  claim every found: Match {
-    result.has(found)
-      == (@names.position(found.edition) == at
-        and reached.codes.has(found.code)
-        and found.relation == reached.relation)
-  }
-
-  claim every found in result { @has_code(found.edition, found.code) }
-  claim @is_in_order(result)
-
-  listed = @revisions[at].backward
-  codes = reached.codes.keys()
-    .sorted_by(code => listed.position(code) else panic("a fate leads only to listed codes"))
-  codes.map(code => Match { edition: @names.key_at(at), code, relation: reached.relation })
-}
-
-// Whether a chain of stated fates joins a code of the edition at `start` to one of that at `end`.
-pub spec fn History.is_linked(self, start: Int, code: Text, end: Int, other: Text) -> Bool {
-  decreases (end - start).abs()
-
-  if not (0 <= start < @revisions.size and 0 <= end < @revisions.size) { return false }
-  if start == end { return code == other }
-  if start < end {
-    any source: Text {
-      @is_linked(start, code, end - 1, source) and links(@revisions[end].forward, source, other)
-    }
-  } else {
-    any target: Text {
-      @is_linked(start, code, end + 1, target) and links(@revisions[end + 1].forward, other, target)
-    }
-  }
-}
-
-// Whether there's such a chain whose fates are all `continued`.
-pub spec fn History.is_continued(self, start: Int, code: Text, end: Int, other: Text) -> Bool {
-  decreases (end - start).abs()
-
-  if not (0 <= start < @revisions.size and 0 <= end < @revisions.size) { return false }
-  if start == end { return code == other }
-  if start < end {
-    any source: Text {
-      @is_continued(start, code, end - 1, source)
-        and continues(@revisions[end].forward, source, other)
-    }
-  } else {
-    any target: Text {
-      @is_continued(start, code, end + 1, target)
-        and continues(@revisions[end + 1].forward, other, target)
-    }
-  }
-}
-
-// Whether a code at `start` leads to some ground that's gone on the way to `end`. Going back in
-// time, that's ground that was new. Either way, this reads only the fates that were stated.
-pub spec fn History.loses_ground(self, start: Int, code: Text, end: Int) -> Bool {
-  decreases (end - start).abs()
-
-  if not (0 <= start < @revisions.size and 0 <= end < @revisions.size) { return false }
-  if start == end { return false }
-  if start < end {
-    loses(@revisions[start + 1].forward, code) or any target: Text {
-      links(@revisions[start + 1].forward, code, target) and @loses_ground(start + 1, target, end)
-    }
-  } else {
-    gains(@revisions[start].forward, code) or any source: Text {
-      links(@revisions[start].forward, source, code) and @loses_ground(start - 1, source, end)
-    }
   }
 }
 
@@ -562,57 +360,6 @@ spec fn History.is_smallest_in_series(self, named: [Int], group: SeriesGroup) ->
   (any place: Place { group.has(place) }) and every part: List<Place> {
     if @keeps_links(named, part) { not group.is_cut_by(part) }
   }
-}
-
-spec fn History.is_route(self, start: Int, end: Int, route: [read Fates]) -> Bool {
-  0 <= start < @revisions.size
-    and 0 <= end < @revisions.size
-    and route.size == (end - start).abs()
-    and every step in 0..route.size {
-      identical(
-        route[step],
-        if start <= end {
-          @revisions[start + step + 1].forward
-        } else {
-          @revisions[start - step].backward
-        },
-      )
-    }
-}
-
-// Whether a trace has just the codes at `end` that a code is linked to, and the right relation.
-spec fn History.is_trace(self, start: Int, code: Text, end: Int, reached: Trace) -> Bool {
-  (every other: Text {
-    reached.codes.has(other) == @is_linked(start, code, end, other)
-  })
-    and every other: Text {
-      reached.is_exactly(other) == @is_continued(start, code, end, other)
-    }
-}
-
-// Whether a match is linked to this code, and is exact just if the code was continued all the way.
-pub spec fn History.is_match(self, edition: Text, code: Text, found: Match) -> Bool {
-  start = @names.position(edition) else return false
-  end = @names.position(found.edition) else return false
-  @is_linked(start, code, end, found.code)
-    and (found.relation is :exact) == @is_continued(start, code, end, found.code)
-}
-
-pub spec fn History.is_in_order(self, matches: [Match]) -> Bool {
-  every i in 0..matches.size {
-    every j in 0..i { @comes_before(matches[j], matches[i]) }
-  }
-}
-
-// Whether a match is in an older edition than another, or was listed before it in the same one.
-pub spec fn History.comes_before(self, first: Match, second: Match) -> Bool {
-  at = @names.position(first.edition) else return false
-  other_at = @names.position(second.edition) else return false
-  if at != other_at { return at < other_at }
-  listed = @revisions[at].backward
-  listed.position(first.code) is some(place)
-    and listed.position(second.code) is some(other_place)
-    and place < other_place
 }
 
 pub spec fn History.has_code(self, edition: Text, code: Text) -> Bool {
