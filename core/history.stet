@@ -27,7 +27,7 @@ pub type History { names: Set<Text>, revisions: List<Revision> } where names.siz
   // Every code of every edition but the latest is accounted for.
   claim every at in 1..@revisions.size {
     every code: Text {
-      @revisions[at].forward.has(code) == @revisions[at - 1].backward.has(code)
+      @revisions[at].forward.has(code) == @revisions[at - 1].has_code(code)
     }
   }
 
@@ -59,7 +59,7 @@ pub fn History.codes(self, edition: Str) -> List<Text> fails Unknown {
     every code: Text { result.has(code) == @has_code(edition, code) }
   }
 
-  @revisions[@position(edition)].backward.keys()
+  @revisions[@position(edition)].codes()
 }
 
 // How many editions came before this one.
@@ -75,19 +75,19 @@ internal fn History.position(self, edition: Str) -> Int fails Unknown {
 // The position of an edition that has to have this code.
 internal fn History.locate(self, edition: Str, code: Str) -> Int fails Unknown {
   at = @position(edition)
-  if not @revisions[at].backward.has(code) { fail :code(edition, code) }
+  if not @revisions[at].has_code(code) { fail :code(edition, code) }
   at
 }
 
 pub spec fn History.has_code(self, edition: Text, code: Text) -> Bool {
-  @names.position(edition) is some(at) and @revisions[at].backward.has(code)
+  @names.position(edition) is some(at) and @revisions[at].has_code(code)
 }
 
 pub spec fn History.listed_in(self, edition: Text) -> [Text] {
   claim every code: Text { result.count_of(code) == once_if(@has_code(edition, code)) }
 
   at = @names.position(edition) else return []
-  @revisions[at].backward.keys()
+  @revisions[at].codes()
 }
 
 pub spec fn History.position_of(self, edition: Text) -> Int? { @names.position(edition) }

@@ -80,7 +80,7 @@ fn clause(label: Str, codes: [Text]) -> Text {
 pub fn Revision.new(earlier: Set<Text>, codes: [Text], stated: [(Text, Fate)]) -> Revision {
   claim succeeds == (accounts_for(stated, earlier) and fits(stated, codes))
   claim if fails refusal { refusal.is_true_of(earlier, codes, stated) }
-  claim if succeeds { result.backward.keys() == codes }
+  claim if succeeds { result.codes() == codes }
   claim if succeeds {
     every code: Text { result.forward.has(code) == earlier.has(code) }
   }
@@ -94,8 +94,15 @@ pub fn Revision.new(earlier: Set<Text>, codes: [Text], stated: [(Text, Fate)]) -
   Revision { forward, backward }
 }
 
-// The codes of the new edition.
-pub fn Revision.codes(self) -> Set<Text> { Set.of(@backward.keys()) }
+// The later edition's codes, in the order that they were listed.
+pub fn Revision.codes(self) -> List<Text> { @backward.keys() }
+
+pub fn Revision.code_set(self) -> Set<Text> { Set.of(@codes()) }
+
+pub fn Revision.has_code(self, code: Str) -> Bool { @backward.has(code) }
+
+// How many codes the later edition listed before this one.
+pub fn Revision.position_of(self, code: Str) -> Int? { @backward.position(code) }
 
 // Returns the stated fates, if there's exactly one for each earlier code.
 fn account_for(earlier: Set<Text>, stated: [(Text, Fate)]) -> Fates fails Refusal {

@@ -24,8 +24,8 @@ pub fn chain_groups(editions: [EditionCodes], steps: [Step]) -> List<SeriesGroup
     group.is_drawn_from(editions) and group.steps.size == steps.size
   }
 
-  claim every at, listed in editions {
-    every code: Text { count_in(result, at, code) == listed.codes.count_of(code) }
+  claim every at, code_list in editions {
+    every code: Text { count_in(result, at, code) == code_list.codes.count_of(code) }
   }
 
   claim every group in result {
@@ -92,8 +92,8 @@ fn places_of(group: Group, at: Size) -> List<Place> {
 // the caller to mark.
 fn gather(editions: [EditionCodes], take partition: Partition) -> List<SeriesGroup> {
   claim every group in result { group.is_drawn_from(editions) }
-  claim every at, listed in editions {
-    every code: Text { count_in(result, at, code) == listed.codes.count_of(code) }
+  claim every at, code_list in editions {
+    every code: Text { count_in(result, at, code) == code_list.codes.count_of(code) }
   }
 
   claim every group in result {
@@ -111,7 +111,7 @@ fn gather(editions: [EditionCodes], take partition: Partition) -> List<SeriesGro
   }
 
   var rows = Rows { editions, leaders: Set(), groups: [] }
-  for at, listed in editions {
+  for at, code_list in editions {
     invariant every place: Place { partition.leader(place) == (old partition).leader(place) }
     invariant identical(rows.editions, editions)
     invariant rows.has_gathered(editions, old partition, at, 0)
@@ -119,7 +119,7 @@ fn gather(editions: [EditionCodes], take partition: Partition) -> List<SeriesGro
       count_in(rows.groups, place.at, place.code) == count_done(editions, at, 0, place)
     }
 
-    for next, code in listed.codes {
+    for next, code in code_list.codes {
       invariant every place: Place { partition.leader(place) == (old partition).leader(place) }
       invariant identical(rows.editions, editions)
       invariant rows.has_gathered(editions, old partition, at, next)
@@ -132,10 +132,10 @@ fn gather(editions: [EditionCodes], take partition: Partition) -> List<SeriesGro
     }
   }
 
-  prove every at, listed in editions {
+  prove every at, code_list in editions {
     every code: Text {
-      count_done(editions, editions.size, 0, Place { at, code }) == listed.codes.count_of(code)
-        and count_in(rows.groups, at, code) == listed.codes.count_of(code)
+      count_done(editions, editions.size, 0, Place { at, code }) == code_list.codes.count_of(code)
+        and count_in(rows.groups, at, code) == code_list.codes.count_of(code)
     }
   }
 
@@ -174,7 +174,7 @@ fn Rows.add(edit self, leader: Place, place: Place) {
   row = @leaders.position(leader) else @groups.size
   if row == @groups.size {
     @leaders.add(leader)
-    blank = @editions.map(listed => EditionCodes { edition: listed.edition, codes: [] })
+    blank = @editions.map(code_list => EditionCodes { edition: code_list.edition, codes: [] })
     @groups.push(SeriesGroup { editions: blank, steps: [] })
   }
 
@@ -273,7 +273,7 @@ pub spec fn count_in(groups: [SeriesGroup], at: Int, code: Text) -> Int {
 
 internal spec fn SeriesGroup.has_names_of(self, editions: [EditionCodes]) -> Bool {
   @editions.size == editions.size
-    and every at, listed in editions { @editions[at].edition == listed.edition }
+    and every at, code_list in editions { @editions[at].edition == code_list.edition }
 }
 
 // Whether a group has just these editions, and only codes that they list.

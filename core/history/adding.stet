@@ -50,7 +50,7 @@ pub fn History.add_changes(
     fail restate_refusal(refusal, @latest_codes(), fates, new_codes)
   }
 
-  if listed is some(codes) { check_list(revision.codes(), codes) }
+  if listed is some(codes) { check_list(revision.code_set(), codes) }
   @names.add(name)
   @revisions.push(revision)
 }
@@ -65,11 +65,11 @@ fn History.next_revision(self, name: Str, codes: [Text], fates: [(Text, Fate)]) 
 // The latest edition's codes, in the order that they were listed.
 fn History.latest_codes(self) -> Set<Text> {
   claim every code: Text {
-    result.has(code) == (@revisions.last() is some(newest) and newest.backward.has(code))
+    result.has(code) == (@revisions.last() is some(newest) and newest.has_code(code))
   }
 
   latest = @revisions.last() else return Set()
-  latest.codes()
+  latest.code_set()
 }
 
 pub spec fn History.accepts(self, name: Text, codes: [Text], fates: [(Text, Fate)]) -> Bool {
@@ -99,7 +99,7 @@ pub spec fn History.extends(
   added = @revisions.last() else return false
   @names.keys() == before.names.keys() + [name]
     and identical(@revisions[..@revisions.size - 1], before.revisions)
-    and added.backward.keys() == codes
+    and added.codes() == codes
     and (every code, _ in added.forward { before.latest_codes().has(code) })
     and every (code, fate) in fates { added.forward.get(code) == fate }
 }
@@ -153,8 +153,8 @@ pub spec fn History.extends_by_changes(
 ) -> Bool {
   added = @revisions.last() else return false
   earlier = before.latest_codes()
-  @extends(before, name, added.backward.keys(), fates)
-    and are_all_codes(added.backward.keys(), earlier, fates, new_codes)
+  @extends(before, name, added.codes(), fates)
+    and are_all_codes(added.codes(), earlier, fates, new_codes)
     and every code: Text {
       if carries_on(code, earlier, fates) { continues(added.forward, code, code) }
     }

@@ -8,7 +8,7 @@ fn History.route(self, start: Int, end: Int) -> List<read Fates> {
   require 0 <= start < @revisions.size, 0 <= end < @revisions.size
   claim @is_route(start, end, result)
   claim is_unbroken(result)
-  claim every code, _ in @revisions[start].backward { can_follow(result, code) }
+  claim every code in @revisions[start].codes() { can_follow(result, code) }
 
   var route = List<read Fates>()
   if start <= end {

@@ -40,11 +40,9 @@ pub fn History.comparable_groups(self, from: Str, to: Str) -> List<Group> fails 
 fn History.side(self, start: Int, end: Int) -> Side {
   require 0 <= start < @revisions.size, 0 <= end < @revisions.size
   claim result.is_valid() and @is_route(start, end, result.route)
-  claim every code: Text {
-    result.codes.has(code) == @revisions[start].backward.has(code)
-  }
+  claim every code: Text { result.codes.has(code) == @revisions[start].has_code(code) }
 
-  Side { codes: @revisions[start].codes(), route: @route(start, end) }
+  Side { codes: @revisions[start].code_set(), route: @route(start, end) }
 }
 
 // Whether a group has both or neither of any two codes that are linked.

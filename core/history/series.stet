@@ -14,7 +14,7 @@ pub fn History.series(self, editions: [Text]) -> List<SeriesGroup> fails Unknown
   claim if succeeds and @positions(editions) returns named {
     every at, position in named {
       every code: Text {
-        count_in(result, at, code) == once_if(@revisions[position].backward.has(code))
+        count_in(result, at, code) == once_if(@revisions[position].has_code(code))
       }
     }
   }
@@ -43,19 +43,19 @@ pub fn History.series(self, editions: [Text]) -> List<SeriesGroup> fails Unknown
   }
 
   positions = @positions(editions)
-  listed = @listed(positions)
+  code_lists = @code_lists(positions)
 
   // A chain of fates passes through every edition on its way, so it's enough to relate neighbors.
   steps = @steps(positions)
-  groups = chain_groups(listed, steps)
+  groups = chain_groups(code_lists, steps)
   prove every group in groups {
     @spans(positions, group) and @has_right_steps(positions, group)
   } by {
-    steps_are_right(self, positions, listed, steps, group)
+    steps_are_right(self, positions, code_lists, steps, group)
   }
 
   prove every group in groups { @keeps_series_together(positions, group) } by {
-    links_stay_together(self, positions, listed, steps, group)
+    links_stay_together(self, positions, code_lists, steps, group)
   }
 
   prove every part: List<Place> {
@@ -117,19 +117,16 @@ fn History.positions(self, editions: [Text]) -> List<Int> fails Unknown {
 }
 
 // All the codes of the editions at these positions.
-fn History.listed(self, positions: [Int]) -> List<EditionCodes> {
+fn History.code_lists(self, positions: [Int]) -> List<EditionCodes> {
   proved require every at in positions { 0 <= at < @revisions.size }
-  claim @are_listed(positions, result)
+  claim @are_code_lists(positions, result)
   claim every at, position in positions {
     every code: Text {
-      result[at].codes.count_of(code) == once_if(@revisions[position].backward.has(code))
+      result[at].codes.count_of(code) == once_if(@revisions[position].has_code(code))
     }
   }
 
-  positions.map(at => EditionCodes {
-    edition: @names.key_at(at),
-    codes: @revisions[at].backward.keys(),
-  })
+  positions.map(at => EditionCodes { edition: @names.key_at(at), codes: @revisions[at].codes() })
 }
 
 // The steps from each of the editions at these positions to the next.

@@ -94,7 +94,7 @@ internal fn History.related_between(
 // Where a code has led in each edition on the way from `start` to `end`, including both.
 fn History.traces(self, start: Int, code: Text, end: Int) -> List<Trace> {
   require 0 <= start < @revisions.size, 0 <= end < @revisions.size
-  proved require @revisions[start].backward.has(code)
+  proved require @revisions[start].has_code(code)
   claim result.size == (end - start).abs() + 1
   claim every step, reached in result {
     @is_trace(start, code, if start <= end { start + step } else { start - step }, reached)
@@ -116,7 +116,7 @@ fn History.traces(self, start: Int, code: Text, end: Int) -> List<Trace> {
 
 fn History.matches(self, at: Int, reached: Trace) -> List<Match> {
   require 0 <= at < @revisions.size
-  proved require every code in reached.codes { @revisions[at].backward.has(code) }
+  proved require every code in reached.codes { @revisions[at].has_code(code) }
   claim every found: Match {
     result.has(found)
       == (@names.position(found.edition) == at
@@ -127,9 +127,9 @@ fn History.matches(self, at: Int, reached: Trace) -> List<Match> {
   claim every found in result { @has_code(found.edition, found.code) }
   claim @is_in_order(result)
 
-  listed = @revisions[at].backward
+  revision = @revisions[at]
   codes = reached.codes.keys()
-    .sorted_by(code => listed.position(code) else panic("a fate leads only to listed codes"))
+    .sorted_by(code => revision.position_of(code) else panic("a fate leads only to listed codes"))
   codes.map(code => Match { edition: @names.key_at(at), code, relation: reached.relation })
 }
 
@@ -162,8 +162,8 @@ pub spec fn History.comes_before(self, first: Match, second: Match) -> Bool {
   at = @names.position(first.edition) else return false
   other_at = @names.position(second.edition) else return false
   if at != other_at { return at < other_at }
-  listed = @revisions[at].backward
-  listed.position(first.code) is some(place)
-    and listed.position(second.code) is some(other_place)
+  revision = @revisions[at]
+  revision.position_of(first.code) is some(place)
+    and revision.position_of(second.code) is some(other_place)
     and place < other_place
 }

@@ -35,7 +35,7 @@ pub spec fn History.agrees_with(self, other: History) -> Bool {
   @names.keys() == other.names.keys()
     and @revisions.size == other.revisions.size
     and every at, revision in @revisions {
-      revision.backward.keys() == other.revisions[at].backward.keys() and every code: Text {
+      revision.codes() == other.revisions[at].codes() and every code: Text {
         revision.forward.get(code) == other.revisions[at].forward.get(code)
       }
     }

@@ -29,10 +29,10 @@ proof fn traced_backward(history: History, start: Int, code: Text, traces: [Trac
 
 proof fn linked_is_listed(history: History, start: Int, code: Text, end: Int) {
   require 0 <= start < history.revisions.size, 0 <= end < history.revisions.size
-  require history.revisions[start].backward.has(code)
+  require history.revisions[start].has_code(code)
   decreases (end - start).abs()
   claim every other: Text {
-    if history.is_linked(start, code, end, other) { history.revisions[end].backward.has(other) }
+    if history.is_linked(start, code, end, other) { history.revisions[end].has_code(other) }
   }
 
   if start < end { linked_is_listed(history, start, code, end - 1) }
@@ -50,7 +50,7 @@ proof fn route_reaches(history: History, start: Int, end: Int, route: [read Fate
 
   claim every code: Text, other: Text {
     if history.is_linked(start, code, at, other) {
-      history.revisions[start].backward.has(code) == history.revisions[at].backward.has(other)
+      history.revisions[start].has_code(code) == history.revisions[at].has_code(other)
     }
   }
 
@@ -64,7 +64,7 @@ proof fn route_loses(history: History, start: Int, end: Int, route: [read Fates]
   spec at = if start <= end { start + step } else { start - step }
 
   claim every code: Text {
-    if history.revisions[at].backward.has(code) {
+    if history.revisions[at].has_code(code) {
       loses_along(route, step, code) == history.loses_ground(at, code, end)
     }
   }

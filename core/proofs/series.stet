@@ -3,11 +3,11 @@
 part of history
 
 // Whether these are the codes of the editions at these positions.
-spec fn History.are_listed(self, named: [Int], listed: [EditionCodes]) -> Bool {
-  listed.size == named.size and every at, position in named {
+spec fn History.are_code_lists(self, named: [Int], code_lists: [EditionCodes]) -> Bool {
+  code_lists.size == named.size and every at, position in named {
     0 <= position < @revisions.size
-      and listed[at].edition == @names.key_at(position)
-      and listed[at].codes == @revisions[position].backward.keys()
+      and code_lists[at].edition == @names.key_at(position)
+      and code_lists[at].codes == @revisions[position].codes()
   }
 }
 
@@ -16,11 +16,11 @@ spec fn History.are_listed(self, named: [Int], listed: [EditionCodes]) -> Bool {
 spec fn History.is_step_between(self, start: Int, end: Int, step: Step) -> Bool {
   0 <= start < @revisions.size
     and 0 <= end < @revisions.size
-    and (every code, _ in @revisions[start].backward {
+    and (every code in @revisions[start].codes() {
       step.lost.has(code) == @loses_ground(start, code, end)
         and any group in step.groups { group.from.has(code) }
     })
-    and (every code, _ in @revisions[end].backward {
+    and (every code in @revisions[end].codes() {
       step.gained.has(code) == @loses_ground(end, code, start)
     })
     and every group in step.groups {
@@ -52,7 +52,7 @@ proof fn linked_are_listed(history: History, start: Int, end: Int) {
   require 0 <= start <= end < history.revisions.size
   claim every code: Text, other: Text {
     if history.is_linked(start, code, end, other) {
-      history.revisions[start].backward.has(code) == history.revisions[end].backward.has(other)
+      history.revisions[start].has_code(code) == history.revisions[end].has_code(other)
     }
   }
 
@@ -63,23 +63,23 @@ proof fn linked_are_listed(history: History, start: Int, end: Int) {
 proof fn neighbors_stay_together(
   history: History,
   named: [Int],
-  listed: [EditionCodes],
+  code_lists: [EditionCodes],
   steps: [Step],
   group: SeriesGroup,
   first: Place,
   second: Place,
 ) {
   require history.are_in_order(named),
-    history.are_listed(named, listed),
+    history.are_code_lists(named, code_lists),
     history.are_steps(named, steps)
-  require group.is_drawn_from(listed), group.follows_ties(listed, steps)
+  require group.is_drawn_from(code_lists), group.follows_ties(code_lists, steps)
   require history.are_linked(named, first, second), second.at == first.at + 1
   claim group.has(first) == group.has(second)
 
   linked_are_listed(history, named[first.at], named[second.at])
-  prove lists(listed, first) == lists(listed, second)
+  prove lists(code_lists, first) == lists(code_lists, second)
   prove history.is_step_between(named[first.at], named[second.at], steps[first.at])
-  prove if lists(listed, first) { are_tied(steps, first, second) }
+  prove if lists(code_lists, first) { are_tied(steps, first, second) }
 }
 
 // A group that keeps neighbors together keeps any linked codes together, as far as the edition
@@ -115,14 +115,14 @@ proof fn chains_stay_together(
 proof fn links_stay_together(
   history: History,
   named: [Int],
-  listed: [EditionCodes],
+  code_lists: [EditionCodes],
   steps: [Step],
   group: SeriesGroup,
 ) {
   require history.are_in_order(named),
-    history.are_listed(named, listed),
+    history.are_code_lists(named, code_lists),
     history.are_steps(named, steps)
-  require group.is_drawn_from(listed), group.follows_ties(listed, steps)
+  require group.is_drawn_from(code_lists), group.follows_ties(code_lists, steps)
   claim history.keeps_series_together(named, group)
 
   prove every at in 1..named.size {
@@ -135,7 +135,7 @@ proof fn links_stay_together(
     neighbors_stay_together(
       history,
       named,
-      listed,
+      code_lists,
       steps,
       group,
       Place { at: at - 1, code },
@@ -187,18 +187,18 @@ proof fn links_keep_groups_whole(
 proof fn steps_are_right(
   history: History,
   named: [Int],
-  listed: [EditionCodes],
+  code_lists: [EditionCodes],
   steps: [Step],
   group: SeriesGroup,
 ) {
-  require history.are_listed(named, listed), history.are_steps(named, steps)
-  require group.is_drawn_from(listed), group.steps.size == steps.size
+  require history.are_code_lists(named, code_lists), history.are_steps(named, steps)
+  require group.is_drawn_from(code_lists), group.steps.size == steps.size
   require every at, step in steps { group.is_marked_by(at, step) }
   require any place: Place { group.has(place) }
   claim history.spans(named, group) and history.has_right_steps(named, group)
 
   prove every at, members in group.editions {
-    every code in members.codes { history.revisions[named[at]].backward.has(code) }
+    every code in members.codes { history.revisions[named[at]].has_code(code) }
   } by {
     prove group.has(Place { at, code })
   }
@@ -214,13 +214,11 @@ proof fn kept_ground_leads_on(
   end: Int,
 ) {
   require 0 <= start <= middle <= end < history.revisions.size,
-    history.revisions[start].backward.has(code)
+    history.revisions[start].has_code(code)
   require history.is_linked(start, code, middle, reached),
     not history.loses_ground(middle, reached, end)
   decreases end - middle
-  claim any other, _ in history.revisions[end].backward {
-    history.is_linked(start, code, end, other)
-  }
+  claim any other in history.revisions[end].codes() { history.is_linked(start, code, end, other) }
 
   linked_are_listed(history, start, middle)
   if middle < end {
@@ -261,7 +259,7 @@ proof fn named_edition_is_divided(
   require every group in groups { history.spans(named, group) }
   require every at, position in named {
     every code: Text {
-      count_in(groups, at, code) == once_if(history.revisions[position].backward.has(code))
+      count_in(groups, at, code) == once_if(history.revisions[position].has_code(code))
     }
   }
 
