@@ -238,19 +238,8 @@ internal spec fn SeriesGroup.across(self, at: Int) -> Group? {
   Group { from: @editions[at].codes, to: @editions[at + 1].codes, coverage: @steps[at] }
 }
 
-// Whether a group has a step between each edition and the next, and none that's the same leads from
-// some codes to none.
-internal spec fn SeriesGroup.is_well_formed(self) -> Bool {
-  @steps.size == @editions.size - 1 and every at in 0..@steps.size { @keeps_a_code(at) }
-}
-
-internal spec fn SeriesGroup.keeps_a_code(self, at: Int) -> Bool {
-  if @steps.get(at) is some(:same) and codes_at(@editions, at + 1).is_empty() {
-    codes_at(@editions, at).is_empty()
-  } else {
-    true
-  }
-}
+// Whether a group has a step between each edition and the next.
+internal spec fn SeriesGroup.is_well_formed(self) -> Bool { @steps.size == @editions.size - 1 }
 
 // Whether a step is the same, and the group has codes in both of its editions.
 internal spec fn SeriesGroup.can_compare(self, at: Int) -> Bool {

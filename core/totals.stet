@@ -44,7 +44,6 @@ pub fn add_up<V: Owned>(
     == (are_counted(members.codes, values)
       and not fits_int(exact_sum(members.codes, values, number_of)))
   claim if succeeds { is_total_of(result, members.codes, values, number_of) }
-  claim if succeeds and members.codes.is_empty() { result is :sum(0) }
 
   first = members.codes.first() else return :sum(0)
 

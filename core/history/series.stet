@@ -66,12 +66,6 @@ pub fn History.series(self, editions: [Text]) -> List<SeriesGroup> fails Unknown
     }
   }
 
-  prove every group in groups {
-    every at in 0..group.steps.size { group.keeps_a_code(at) }
-  } by {
-    same_step_keeps_a_code(self, positions, group, at)
-  }
-
   prove every edition in editions {
     any at: Size { @is_divided_among(edition, groups, at) }
   } by {

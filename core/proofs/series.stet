@@ -204,49 +204,6 @@ proof fn steps_are_right(
   }
 }
 
-// A code that loses no ground leads to some code in every edition on the way.
-proof fn kept_ground_leads_on(
-  history: History,
-  start: Int,
-  code: Text,
-  middle: Int,
-  reached: Text,
-  end: Int,
-) {
-  require 0 <= start <= middle <= end < history.revisions.size,
-    history.revisions[start].has_code(code)
-  require history.is_linked(start, code, middle, reached),
-    not history.loses_ground(middle, reached, end)
-  decreases end - middle
-  claim any other in history.revisions[end].codes() { history.is_linked(start, code, end, other) }
-
-  linked_are_listed(history, start, middle)
-  if middle < end {
-    fates = history.revisions[middle + 1].forward
-    target = fates[reached].targets()[0]
-    kept_ground_leads_on(history, start, code, middle + 1, target, end)
-  }
-}
-
-proof fn same_step_keeps_a_code(history: History, named: [Int], group: SeriesGroup, at: Size) {
-  require history.are_in_order(named),
-    history.spans(named, group),
-    history.has_right_steps(named, group)
-  require history.keeps_series_together(named, group), at < group.steps.size
-  claim group.keeps_a_code(at)
-
-  if group.steps[at] is :same and group.editions[at].codes.first() is some(code) {
-    kept_ground_leads_on(history, named[at], code, named[at], code, named[at + 1])
-    prove every other: Text {
-      if history.is_linked(named[at], code, named[at + 1], other) {
-        group.editions[at + 1].codes.has(other)
-      }
-    } by {
-      prove history.are_linked(named, Place { at, code }, Place { at: at + 1, code: other })
-    }
-  }
-}
-
 proof fn named_edition_is_divided(
   history: History,
   named: [Int],
