@@ -1,7 +1,7 @@
 // Writes out in full an edition that was given by its changes alone, and says why it's refused.
 import ./fate { Fate }
-import ./groups { once_if }
 import ./revision { Refusal, accounts_for, count_fates, fits, is_shared, is_target, is_well_formed }
+import ./counting { once_if }
 
 // An edition's whole list of codes, and a fate for every code of the edition before.
 pub data FullEdition { codes: List<Text>, fates: List<(Text, Fate)> }

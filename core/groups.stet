@@ -7,6 +7,7 @@ import graph { UnionFind }
 import ./fate { Fates, links }
 import ./route { can_follow, is_unbroken, loses_along, reaches }
 import ./trace { targets_of }
+import ./counting { once_if }
 
 // How the ground of a group's `to` codes compares with that of its `from` codes.
 pub type Coverage =
@@ -34,7 +35,9 @@ type Journey { numbers: Labels, carried: Labels, united: UnionFind }
 pub fn find_groups(from: Side, to: Side) -> List<Group> {
   proved require are_opposite(from, to)
   claim every code: Text { count_from(result, code) == once_if(from.codes.has(code)) }
+
   claim every code: Text { count_to(result, code) == once_if(to.codes.has(code)) }
+
   claim every group in result {
     (every code in group.from { from.codes.has(code) })
       and every code in group.to { to.codes.has(code) }
@@ -379,6 +382,7 @@ fn gather(from: Labels, to: Labels) -> List<Group> {
 
   for code, label in to {
     invariant every key: Text { count_from(groups.values(), key) == once_if(from.has(key)) }
+
     invariant every key: Text {
       count_to(groups.values(), key) == once_if(to.has(key) and not _rest.has(key))
     }
@@ -464,8 +468,4 @@ pub spec fn count_from(groups: [Group], code: Text) -> Int {
 
 pub spec fn count_to(groups: [Group], code: Text) -> Int {
   groups.sum(group => group.to.count_of(code))
-}
-
-pub spec fn once_if(is_listed: Bool) -> Int {
-  if is_listed { 1 } else { 0 }
 }

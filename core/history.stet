@@ -10,7 +10,7 @@ import ./changes {
 }
 import ./code_list { check_list, is_true_of_list }
 import ./fate { Fate, Fates, continues, gains, links, loses }
-import ./groups { Group, Side, count_from, count_to, find_groups, once_if, uncovered_codes }
+import ./groups { Group, Side, count_from, count_to, find_groups, uncovered_codes }
 import ./partition { Place }
 import ./quoting { quoted }
 import ./revision { Refusal, Revision, accounts_for, fits }
@@ -20,6 +20,7 @@ import ./series {
   keeps_whole, lists,
 }
 import ./trace { Relation, Trace, follow, is_step }
+import ./counting { once_if }
 
 // Each revision leads to the edition whose name has the same position. The first starts from an
 // empty list of codes.

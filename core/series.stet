@@ -1,6 +1,7 @@
 // Chains the comparable groups of each edition and the next into groups for a whole series.
-import ./groups { Coverage, Group, coverage, once_if }
+import ./groups { Coverage, Group, coverage }
 import ./partition { Partition, Place, cuts }
+import ./counting { once_if }
 
 // Some codes of an edition, in the order that they were listed.
 pub data EditionCodes { edition: Text, codes: List<Text> }
