@@ -53,11 +53,12 @@ fn add_third_census(edit people: EditionMap<Int>) {
   people.put("2031", "Island", 650)
 }
 
-// Lists some districts with their total, or returns none if one of them wasn't counted.
-fn summary(people: EditionMap<Int>, edition: Str, districts: [Text]) -> Text? {
-  var total = 0
-  for district in districts { total += try people.get(edition, district) }
-  "{districts.join(" + ")} ({total})"
+// A group's districts in one census with their total, if all of them were counted.
+fn summary(row: GroupTotals, at: Int) -> Text {
+  match row.totals[at] {
+    :sum(sum) => "{row.group.editions[at].codes.join(" + ")} ({sum})"
+    :missing(_) => "no count"
+  }
 }
 
 // The table's line for a group in one census, and its step from the census before.
@@ -98,13 +99,12 @@ fn main() {
   }
 
   Console.print("From 2011 to 2021:")
-  for group in people.history.comparable_groups("2011", "2021") {
-    before = summary(people, "2011", group.from) else "no count"
-    after = summary(people, "2021", group.to) else "no count"
-    Console.print(match group.coverage {
+  for row in people.totals(["2011", "2021"], count => count) {
+    (before, after) = (summary(row, 0), summary(row, 1))
+    Console.print(match row.group.steps[0] {
       :same => "  {before} became {after}"
-      :lost if group.to.is_empty() => "  {before} is gone"
-      :gained if group.from.is_empty() => "  {after} is new"
+      :lost if row.group.editions[1].codes.is_empty() => "  {before} is gone"
+      :gained if row.group.editions[0].codes.is_empty() => "  {after} is new"
       :lost | :gained | :lost_and_gained => "  {before} only overlaps {after}"
     })
   }
