@@ -22,6 +22,10 @@ pub type Coverage =
 // Codes of two editions that are related to each other, and to no others. One side may be empty.
 pub data Group { from: List<Text>, to: List<Text>, coverage: Coverage }
 
+// The comparable groups of two editions, with the `from` codes that lose ground on the way, and the
+// `to` codes that gain some.
+pub data Comparison { groups: List<Group>, lost: Set<Text>, gained: Set<Text> }
+
 // An edition's codes, and the route from it to the edition that it's compared with.
 pub data Side { codes: Set<Text>, route: List<read Fates> }
 
@@ -32,28 +36,33 @@ type Labels = Map<Text, Int>
 // them met on the way.
 type Journey { numbers: Labels, carried: Labels, united: UnionFind }
 
-pub fn find_groups(from: Side, to: Side) -> List<Group> {
+pub fn find_groups(from: Side, to: Side) -> Comparison {
   proved require are_opposite(from, to)
-  claim every code: Text { count_from(result, code) == once_if(from.codes.has(code)) }
+  claim every code: Text {
+    count_from(result.groups, code) == once_if(from.codes.has(code))
+  }
 
-  claim every code: Text { count_to(result, code) == once_if(to.codes.has(code)) }
+  claim every code: Text { count_to(result.groups, code) == once_if(to.codes.has(code)) }
 
-  claim every group in result {
+  claim every group in result.groups {
     (every code in group.from { from.codes.has(code) })
       and every code in group.to { to.codes.has(code) }
   }
 
-  claim every group in result {
+  claim every group in result.groups {
     group.coverage.has_lost() == (any code in group.from { loses_along(from.route, 0, code) })
       and group.coverage.has_gained() == any code in group.to { loses_along(to.route, 0, code) }
   }
 
-  claim every group in result { is_closed(from, to, group) }
-  claim every group in result {
+  claim every group in result.groups { is_closed(from, to, group) }
+  claim every group in result.groups {
     not group.is_empty() and every part: Group {
       if is_closed(from, to, part) { not part.cuts(group) }
     }
   }
+
+  claim every code: Text { result.lost.has(code) == loses_along(from.route, 0, code) }
+  claim every code: Text { result.gained.has(code) == loses_along(to.route, 0, code) }
 
   (from_labels, to_labels) = label_codes(from, to)
   lost = uncovered_codes(from.route)
@@ -65,7 +74,7 @@ pub fn find_groups(from: Side, to: Side) -> List<Group> {
       coverage(group.from.any(code => lost.has(code)), group.to.any(code => gained.has(code)))
   }
 
-  groups
+  Comparison { groups, lost, gained }
 }
 
 pub table coverage(has_lost: Bool, has_gained: Bool) -> Coverage {
@@ -323,7 +332,7 @@ fn reached_codes(side: Side) -> List<Set<Text>> {
 }
 
 // The codes at the start of a route that lead to some ground that ends along it.
-pub fn uncovered_codes(route: [read Fates]) -> Set<Text> {
+fn uncovered_codes(route: [read Fates]) -> Set<Text> {
   claim every code: Text { result.has(code) == loses_along(route, 0, code) }
 
   var uncovered = Set<Text>()

@@ -10,14 +10,14 @@ import ./changes {
 }
 import ./code_list { check_list, is_true_of_list }
 import ./fate { Fate, Fates, continues, gains, links, loses }
-import ./groups { Group, Side, count_from, count_to, find_groups, uncovered_codes }
+import ./groups { Comparison, Group, Side, count_from, count_to, find_groups }
 import ./partition { Place }
 import ./quoting { quoted }
 import ./revision { Refusal, Revision, accounts_for, fits }
 import ./route { can_follow, is_unbroken, loses_along, reaches }
 import ./series {
-  EditionCodes, SeriesGroup, Step, are_tied, chain_groups, codes_at, count_in, keeps_ties,
-  keeps_whole, lists,
+  EditionCodes, SeriesGroup, are_tied, chain_groups, codes_at, count_in, keeps_ties, keeps_whole,
+  lists,
 }
 import ./trace { Relation, Trace, follow, is_step }
 import ./counting { once_if }

@@ -1,5 +1,5 @@
 // Chains the comparable groups of each edition and the next into groups for a whole series.
-import ./groups { Coverage, Group, coverage }
+import ./groups { Comparison, Coverage, Group, coverage }
 import ./partition { Partition, Place, cuts }
 import ./counting { once_if }
 
@@ -14,12 +14,9 @@ pub data SeriesGroup {
   steps: List<Coverage>,
 }
 
-// The comparable groups from one edition of a series to the next, with the earlier one's codes that
-// lose ground on the way, and the later one's that gain some.
-pub data Step { groups: List<Group>, lost: Set<Text>, gained: Set<Text> }
-
 // Divides the editions' codes into the smallest groups that part none of the steps' groups.
-pub fn chain_groups(editions: [EditionCodes], steps: [Step]) -> List<SeriesGroup> {
+// `steps[at]` compares `editions[at]` with `editions[at + 1]`.
+pub fn chain_groups(editions: [EditionCodes], steps: [Comparison]) -> List<SeriesGroup> {
   require steps.size == max(editions.size - 1, 0)
   claim every group in result {
     group.is_drawn_from(editions) and group.steps.size == steps.size
@@ -50,7 +47,7 @@ pub fn chain_groups(editions: [EditionCodes], steps: [Step]) -> List<SeriesGroup
   groups
 }
 
-fn unite_steps(steps: [Step]) -> Partition {
+fn unite_steps(steps: [Comparison]) -> Partition {
   claim every first: Place, second: Place {
     if are_tied(steps, first, second) { result.leader(first) == result.leader(second) }
   }
@@ -206,7 +203,7 @@ spec fn count_done(editions: [EditionCodes], at: Int, next: Int, place: Place) -
   if place.at == at and 0 <= next <= codes.size { codes[..next].count_of(place.code) } else { 0 }
 }
 
-fn mark_steps(members: [EditionCodes], steps: [Step]) -> List<Coverage> {
+fn mark_steps(members: [EditionCodes], steps: [Comparison]) -> List<Coverage> {
   require steps.size == max(members.size - 1, 0)
   claim result.size == steps.size
   claim every at, step in steps {
@@ -273,7 +270,7 @@ internal spec fn SeriesGroup.is_drawn_from(self, editions: [EditionCodes]) -> Bo
   }
 }
 
-internal spec fn SeriesGroup.is_marked_by(self, at: Int, step: Step) -> Bool {
+internal spec fn SeriesGroup.is_marked_by(self, at: Int, step: Comparison) -> Bool {
   mark = @steps.get(at) else return false
   mark.has_lost() == (any code in codes_at(@editions, at) { step.lost.has(code) })
     and mark.has_gained() == any code in codes_at(@editions, at + 1) { step.gained.has(code) }
@@ -286,14 +283,18 @@ pub spec fn is_in(place: Place, group: Group, at: Int) -> Bool {
 }
 
 // Whether two places share a comparable group of some step.
-pub spec fn are_tied(steps: [Step], first: Place, second: Place) -> Bool {
+pub spec fn are_tied(steps: [Comparison], first: Place, second: Place) -> Bool {
   any at, step in steps {
     any group in step.groups { is_in(first, group, at) and is_in(second, group, at) }
   }
 }
 
 // Whether a group has both or neither of any two listed codes that are tied.
-internal spec fn SeriesGroup.follows_ties(self, editions: [EditionCodes], steps: [Step]) -> Bool {
+internal spec fn SeriesGroup.follows_ties(
+  self,
+  editions: [EditionCodes],
+  steps: [Comparison],
+) -> Bool {
   every first: Place, second: Place {
     if are_tied(steps, first, second) and lists(editions, first) and lists(editions, second) {
       @has(first) == @has(second)
@@ -301,7 +302,7 @@ internal spec fn SeriesGroup.follows_ties(self, editions: [EditionCodes], steps:
   }
 }
 
-pub spec fn keeps_ties(steps: [Step], part: [Place]) -> Bool {
+pub spec fn keeps_ties(steps: [Comparison], part: [Place]) -> Bool {
   every at, step in steps { keeps_whole(part, step.groups, at) }
 }
 

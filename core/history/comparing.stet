@@ -29,8 +29,18 @@ pub fn History.comparable_groups(self, from: Str, to: Str) -> List<Group> fails 
     every group in result { @is_smallest(start, end, group) }
   }
 
-  start = @position(from)
-  end = @position(to)
+  @compare(@position(from), @position(to)).groups
+}
+
+fn History.compare(self, start: Int, end: Int) -> Comparison {
+  require 0 <= start < @revisions.size, 0 <= end < @revisions.size
+  claim @is_comparison(start, end, result)
+  claim every group in result.groups { @is_marked_rightly(start, end, group) }
+  claim every code: Text {
+    count_from(result.groups, code) == once_if(@revisions[start].has_code(code))
+      and count_to(result.groups, code) == once_if(@revisions[end].has_code(code))
+  }
+
   there = @side(start, end)
   back = @side(end, start)
   proof route_loses(self, start, end, there.route, 0)
@@ -64,4 +74,25 @@ pub spec fn History.is_smallest(self, start: Int, end: Int, group: Group) -> Boo
 pub spec fn History.is_marked_rightly(self, start: Int, end: Int, group: Group) -> Bool {
   group.coverage.has_lost() == (any code in group.from { @loses_ground(start, code, end) })
     and group.coverage.has_gained() == any code in group.to { @loses_ground(end, code, start) }
+}
+
+// Whether a comparison has the smallest groups of two editions, and their codes that lose or gain
+// ground.
+spec fn History.is_comparison(self, start: Int, end: Int, comparison: Comparison) -> Bool {
+  0 <= start < @revisions.size
+    and 0 <= end < @revisions.size
+    and (every code: Text {
+      if @revisions[start].has_code(code) {
+        comparison.lost.has(code) == @loses_ground(start, code, end)
+          and any group in comparison.groups { group.from.has(code) }
+      }
+    })
+    and (every code: Text {
+      if @revisions[end].has_code(code) {
+        comparison.gained.has(code) == @loses_ground(end, code, start)
+      }
+    })
+    and every group in comparison.groups {
+      @keeps_together(start, end, group) and @is_smallest(start, end, group)
+    }
 }

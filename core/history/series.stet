@@ -126,28 +126,13 @@ fn History.code_lists(self, positions: [Int]) -> List<EditionCodes> {
 }
 
 // The steps from each of the editions at these positions to the next.
-fn History.steps(self, positions: [Int]) -> List<Step> fails Unknown {
+fn History.steps(self, positions: [Int]) -> List<Comparison> {
   proved require every at in positions { 0 <= at < @revisions.size }
-  claim succeeds and @are_steps(positions, result)
+  claim @are_steps(positions, result)
 
-  var steps = List<Step>()
-  for at in 1..positions.size { steps.push(@step(positions[at - 1], positions[at])) }
+  var steps = List<Comparison>()
+  for at in 1..positions.size { steps.push(@compare(positions[at - 1], positions[at])) }
   steps
-}
-
-fn History.step(self, start: Int, end: Int) -> Step fails Unknown {
-  require 0 <= start < @revisions.size, 0 <= end < @revisions.size
-  claim succeeds and @is_step_between(start, end, result)
-
-  there = @route(start, end)
-  back = @route(end, start)
-  proof route_loses(self, start, end, there, 0)
-  proof route_loses(self, end, start, back, 0)
-  Step {
-    groups: @comparable_groups(@names.key_at(start), @names.key_at(end)),
-    lost: uncovered_codes(there),
-    gained: uncovered_codes(back),
-  }
 }
 
 // Whether these are positions of editions, oldest first and once each. The definitions below call

@@ -13,26 +13,9 @@ spec fn History.are_code_lists(self, named: [Int], code_lists: [EditionCodes]) -
   }
 }
 
-// Whether a step has the comparable groups of two editions, and their codes that lose or gain
-// ground.
-spec fn History.is_step_between(self, start: Int, end: Int, step: Step) -> Bool {
-  0 <= start < @revisions.size
-    and 0 <= end < @revisions.size
-    and (every code in @revisions[start].codes() {
-      step.lost.has(code) == @loses_ground(start, code, end)
-        and any group in step.groups { group.from.has(code) }
-    })
-    and (every code in @revisions[end].codes() {
-      step.gained.has(code) == @loses_ground(end, code, start)
-    })
-    and every group in step.groups {
-      @keeps_together(start, end, group) and @is_smallest(start, end, group)
-    }
-}
-
-spec fn History.are_steps(self, named: [Int], steps: [Step]) -> Bool {
+spec fn History.are_steps(self, named: [Int], steps: [Comparison]) -> Bool {
   steps.size == max(named.size - 1, 0)
-    and every at, step in steps { @is_step_between(named[at], named[at + 1], step) }
+    and every at, step in steps { @is_comparison(named[at], named[at + 1], step) }
 }
 
 // A chain of fates passes through every edition on its way.
@@ -66,7 +49,7 @@ proof fn neighbors_stay_together(
   history: History,
   named: [Int],
   code_lists: [EditionCodes],
-  steps: [Step],
+  steps: [Comparison],
   group: SeriesGroup,
   first: Place,
   second: Place,
@@ -80,7 +63,7 @@ proof fn neighbors_stay_together(
 
   linked_are_listed(history, named[first.at], named[second.at])
   prove lists(code_lists, first) == lists(code_lists, second)
-  prove history.is_step_between(named[first.at], named[second.at], steps[first.at])
+  prove history.is_comparison(named[first.at], named[second.at], steps[first.at])
   prove if lists(code_lists, first) { are_tied(steps, first, second) }
 }
 
@@ -118,7 +101,7 @@ proof fn links_stay_together(
   history: History,
   named: [Int],
   code_lists: [EditionCodes],
-  steps: [Step],
+  steps: [Comparison],
   group: SeriesGroup,
 ) {
   require history.are_in_order(named),
@@ -166,11 +149,11 @@ spec fn codes_in(part: [Place], at: Int) -> [Text] {
 proof fn links_keep_groups_whole(
   history: History,
   named: [Int],
-  step: Step,
+  step: Comparison,
   at: Size,
   part: List<Place>,
 ) {
-  require at + 1 < named.size, history.is_step_between(named[at], named[at + 1], step)
+  require at + 1 < named.size, history.is_comparison(named[at], named[at + 1], step)
   require history.keeps_links(named, part), part.size <= 1 << 48
   claim keeps_whole(part, step.groups, at)
 
@@ -190,7 +173,7 @@ proof fn steps_are_right(
   history: History,
   named: [Int],
   code_lists: [EditionCodes],
-  steps: [Step],
+  steps: [Comparison],
   group: SeriesGroup,
 ) {
   require history.are_code_lists(named, code_lists), history.are_steps(named, steps)
