@@ -2,8 +2,6 @@
 
 part of history
 
-import ../counting
-
 // Divides the codes of two editions into the smallest groups that keep related codes together.
 // Either edition may be the earlier one. Groups are in the order of their first `from` code, and
 // then come the `to` codes that are related to none, each on its own. Within a group, codes are in

@@ -2,8 +2,6 @@
 
 part of history
 
-import ../counting
-
 // Divides the codes of any editions into the smallest groups that keep related codes together. The
 // editions are taken oldest first, and once each. Groups are in the order of the oldest edition in
 // which they have a code, and then of their first code there.

@@ -2,8 +2,6 @@
 
 part of history
 
-import ../counting
-
 // Whether these are the codes of the editions at these positions.
 spec fn History.are_code_lists(self, named: [Int], code_lists: [EditionCodes]) -> Bool {
   code_lists.size == named.size and every at, position in named {
