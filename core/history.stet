@@ -16,8 +16,8 @@ import ./quoting { quoted }
 import ./revision { Refusal, Revision, accounts_for, fits }
 import ./route { can_follow, is_unbroken, loses_along, reaches }
 import ./series {
-  EditionCodes, SeriesGroup, are_tied, chain_groups, codes_at, count_in, keeps_ties, keeps_whole,
-  lists,
+  EditionCodes, SeriesGroup, are_chained, are_tied, chain_groups, codes_at, count_in, keeps_ties,
+  keeps_whole, lists,
 }
 import ./trace { Relation, Trace, follow, is_step }
 import ./counting { once_if }

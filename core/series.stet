@@ -18,29 +18,7 @@ pub data SeriesGroup {
 // `steps[at]` compares `editions[at]` with `editions[at + 1]`.
 pub fn chain_groups(editions: [EditionCodes], steps: [Comparison]) -> List<SeriesGroup> {
   require steps.size == max(editions.size - 1, 0)
-  claim every group in result {
-    group.is_drawn_from(editions) and group.steps.size == steps.size
-  }
-
-  claim every at, code_list in editions {
-    every code: Text { count_in(result, at, code) == code_list.codes.count_of(code) }
-  }
-
-  claim every group in result {
-    every at, step in steps { group.is_marked_by(at, step) }
-  }
-
-  claim every group in result { group.follows_ties(editions, steps) }
-
-  claim every group in result {
-    any place: Place { group.has(place) }
-  }
-
-  claim every group in result {
-    every part: List<Place> {
-      if keeps_ties(steps, part) { not group.is_cut_by(part) }
-    }
-  }
+  claim are_chained(result, editions, steps)
 
   var groups = gather(editions, unite_steps(steps))
   for edit group in groups { group.steps = mark_steps(group.editions, steps) }
@@ -218,6 +196,28 @@ fn mark_steps(members: [EditionCodes], steps: [Comparison]) -> List<Coverage> {
       members[at + 1].codes.any(code => steps[at].gained.has(code)),
     ),
   )
+}
+
+// Whether the groups have just the editions' codes, are the smallest that part none of the steps'
+// groups, and are marked as the steps say.
+pub spec fn are_chained(
+  groups: [SeriesGroup],
+  editions: [EditionCodes],
+  steps: [Comparison],
+) -> Bool {
+  (every at, code_list in editions {
+    every code: Text { count_in(groups, at, code) == code_list.codes.count_of(code) }
+  })
+    and every group in groups {
+      group.is_drawn_from(editions)
+        and group.steps.size == steps.size
+        and (every at, step in steps { group.is_marked_by(at, step) })
+        and group.follows_ties(editions, steps)
+        and (any place: Place { group.has(place) })
+        and every part: List<Place> {
+          if keeps_ties(steps, part) { not group.is_cut_by(part) }
+        }
+    }
 }
 
 pub spec fn codes_at(editions: [EditionCodes], at: Int) -> [Text] {

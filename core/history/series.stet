@@ -7,81 +7,23 @@ part of history
 // which they have a code, and then of their first code there.
 pub fn History.series(self, editions: [Text]) -> List<SeriesGroup> fails Unknown {
   claim succeeds == every edition in editions { @names.has(edition) }
-  claim if succeeds and @positions(editions) returns named {
-    every group in result { @spans(named, group) and @has_right_steps(named, group) }
-  }
-
-  claim if succeeds and @positions(editions) returns named {
-    every at, position in named {
-      every code: Text {
-        count_in(result, at, code) == once_if(@revisions[position].has_code(code))
-      }
-    }
-  }
-
-  claim if succeeds and @positions(editions) returns named {
-    every group in result {
-      @keeps_series_together(named, group) and @is_smallest_in_series(named, group)
-    }
+  claim if succeeds and @positions(editions) returns named { @is_series_of(named, result) }
+  claim if succeeds {
+    @are_divided_among(editions, result) and @are_true_of_all_ground(result)
   }
 
   claim if succeeds {
     every group in result { group.is_well_formed() }
   }
 
-  claim if succeeds {
-    every edition in editions {
-      any at: Size { @is_divided_among(edition, result, at) }
-    }
-  }
-
-  // However the ground really moved, none leaves or joins a group in a step that isn't marked so.
-  claim if succeeds {
-    every parcel: Parcel {
-      if @allows(parcel) { @are_true_of(result, parcel) }
-    }
-  }
-
-  positions = @positions(editions)
-  code_lists = @code_lists(positions)
-
-  // A chain of fates passes through every edition on its way, so it's enough to relate neighbors.
-  steps = @steps(positions)
+  named = @positions(editions)
+  code_lists = @code_lists(named)
+  steps = @steps(named)
   groups = chain_groups(code_lists, steps)
-  prove every group in groups {
-    @spans(positions, group) and @has_right_steps(positions, group)
-  } by {
-    steps_are_right(self, positions, code_lists, steps, group)
-  }
 
-  prove every group in groups { @keeps_series_together(positions, group) } by {
-    links_stay_together(self, positions, code_lists, steps, group)
-  }
-
-  prove every part: List<Place> {
-    if @keeps_links(positions, part) { keeps_ties(steps, part) }
-  } by {
-    prove every at, step in steps { keeps_whole(part, step.groups, at) } by {
-      links_keep_groups_whole(self, positions, step, at, part)
-    }
-  }
-
-  prove every edition in editions {
-    any at: Size { @is_divided_among(edition, groups, at) }
-  } by {
-    named_edition_is_divided(self, positions, groups, edition)
-  }
-
-  prove every parcel: Parcel {
-    if @allows(parcel) { @are_true_of(groups, parcel) }
-  } by {
-    prove every group in groups {
-      every at in 0..group.steps.size { @is_true_of(group, at, parcel) }
-    } by {
-      step_is_true(self, positions, group, at, parcel)
-    }
-  }
-
+  proof chained_groups_are_series(self, named, code_lists, steps, groups)
+  proof named_editions_are_divided(self, named, groups, editions)
+  proof series_is_true(self, named, groups)
   groups
 }
 
@@ -123,7 +65,8 @@ fn History.code_lists(self, positions: [Int]) -> List<EditionCodes> {
   positions.map(at => EditionCodes { edition: @names.key_at(at), codes: @revisions[at].codes() })
 }
 
-// The steps from each of the editions at these positions to the next.
+// The steps from each of the editions at these positions to the next. A chain of fates passes
+// through every edition on its way, so it's enough to compare neighbors.
 fn History.steps(self, positions: [Int]) -> List<Comparison> {
   proved require every at in positions { 0 <= at < @revisions.size }
   claim @are_steps(positions, result)
@@ -139,6 +82,23 @@ spec fn History.are_in_order(self, positions: [Int]) -> Bool {
   every at, position in positions {
     0 <= position < @revisions.size and every before in 0..at { positions[before] < position }
   }
+}
+
+// Whether the groups have each code of the named editions once, are the smallest that keep linked
+// codes together, and are rightly marked.
+spec fn History.is_series_of(self, named: [Int], groups: [SeriesGroup]) -> Bool {
+  @are_in_order(named)
+    and (every at, position in named {
+      every code: Text {
+        count_in(groups, at, code) == once_if(@revisions[position].has_code(code))
+      }
+    })
+    and every group in groups {
+      @spans(named, group)
+        and @has_right_steps(named, group)
+        and @keeps_series_together(named, group)
+        and @is_smallest_in_series(named, group)
+    }
 }
 
 // Whether a group has just the named editions, only codes that they list, and a step between each
@@ -163,6 +123,12 @@ pub spec fn History.is_divided_among(self, edition: Text, groups: [SeriesGroup],
         and members.edition == edition
         and every code in members.codes { @has_code(edition, code) }
     }
+}
+
+spec fn History.are_divided_among(self, editions: [Text], groups: [SeriesGroup]) -> Bool {
+  every edition in editions {
+    any at: Size { @is_divided_among(edition, groups, at) }
+  }
 }
 
 // Whether each step is marked by the same rule as a comparable group.

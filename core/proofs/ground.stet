@@ -65,6 +65,14 @@ pub spec fn History.covers(self, edition: Text, codes: [Text], parcel: Parcel) -
   at < parcel.size and parcel[at] is some(code) and codes.has(code)
 }
 
+// Whether, however the ground really moved, none leaves or joins a group in a step that isn't
+// marked so.
+spec fn History.are_true_of_all_ground(self, groups: [SeriesGroup]) -> Bool {
+  every parcel: Parcel {
+    if @allows(parcel) { @are_true_of(groups, parcel) }
+  }
+}
+
 pub spec fn History.are_true_of(self, groups: [SeriesGroup], parcel: Parcel) -> Bool {
   every group in groups {
     every at in 0..group.steps.size { @is_true_of(group, at, parcel) }
@@ -143,5 +151,20 @@ proof fn step_is_true(
   if lasts(parcel, start, end) and parcel[start] is some(code) and parcel[end] is some(other) {
     prove history.are_linked(named, Place { at, code }, Place { at: at + 1, code: other })
     prove group.has(Place { at, code }) == group.has(Place { at: at + 1, code: other })
+  }
+}
+
+proof fn series_is_true(history: History, named: [Int], groups: [SeriesGroup]) {
+  require history.is_series_of(named, groups)
+  claim history.are_true_of_all_ground(groups)
+
+  prove every parcel: Parcel {
+    if history.allows(parcel) { history.are_true_of(groups, parcel) }
+  } by {
+    prove every group in groups {
+      every at in 0..group.steps.size { history.is_true_of(group, at, parcel) }
+    } by {
+      step_is_true(history, named, group, at, parcel)
+    }
   }
 }

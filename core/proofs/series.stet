@@ -187,25 +187,49 @@ proof fn steps_are_right(
   }
 }
 
-proof fn named_edition_is_divided(
+proof fn chained_groups_are_series(
+  history: History,
+  named: [Int],
+  code_lists: [EditionCodes],
+  steps: [Comparison],
+  groups: [SeriesGroup],
+) {
+  require history.are_in_order(named), history.are_code_lists(named, code_lists)
+  require history.are_steps(named, steps), are_chained(groups, code_lists, steps)
+  claim history.is_series_of(named, groups)
+
+  prove every group in groups {
+    history.spans(named, group) and history.has_right_steps(named, group)
+  } by {
+    steps_are_right(history, named, code_lists, steps, group)
+  }
+
+  prove every group in groups { history.keeps_series_together(named, group) } by {
+    links_stay_together(history, named, code_lists, steps, group)
+  }
+
+  prove every part: List<Place> {
+    if history.keeps_links(named, part) { keeps_ties(steps, part) }
+  } by {
+    prove every at, step in steps { keeps_whole(part, step.groups, at) } by {
+      links_keep_groups_whole(history, named, step, at, part)
+    }
+  }
+}
+
+proof fn named_editions_are_divided(
   history: History,
   named: [Int],
   groups: [SeriesGroup],
-  edition: Text,
+  editions: [Text],
 ) {
-  require history.are_in_order(named),
-    named.size <= 1 << 48,
-    history.position_of(edition) is some(wanted) and named.has(wanted)
-  require every group in groups { history.spans(named, group) }
-  require every at, position in named {
-    every code: Text {
-      count_in(groups, at, code) == once_if(history.revisions[position].has_code(code))
+  require history.is_series_of(named, groups), named.size <= 1 << 48
+  require every edition in editions { history.position_of(edition) is some(at) and named.has(at) }
+  claim history.are_divided_among(editions, groups)
+
+  prove every edition in editions {
+    every at, position in named {
+      if history.position_of(edition) == position { history.is_divided_among(edition, groups, at) }
     }
-  }
-
-  claim any at: Size { history.is_divided_among(edition, groups, at) }
-
-  prove every at, position in named {
-    if history.position_of(edition) == position { history.is_divided_among(edition, groups, at) }
   }
 }
