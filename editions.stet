@@ -9,7 +9,7 @@ import ./core/edition_map
 import ./core/fate
 import ./core/groups
 import ./core/history
-import ./core/revision
+import ./core/refusal
 import ./core/series
 import ./core/totals
 import ./core/trace
@@ -25,7 +25,7 @@ pub type History = history.History
 pub type Match = history.Match
 pub type Overflow = totals.Overflow
 pub type Relation = trace.Relation
-pub type Refusal = revision.Refusal
+pub type Refusal = refusal.Refusal
 pub type SeriesGroup = series.SeriesGroup
 pub type Total = totals.Total
 pub type Unknown = history.Unknown

@@ -1,6 +1,7 @@
 // Writes out in full an edition that was given by its changes alone, and says why it's refused.
-import ./fate { Fate }
-import ./revision { Refusal, accounts_for, count_fates, fits, is_shared, is_target, is_well_formed }
+import ./fate { Fate, count_fates, is_shared, is_target, is_well_formed }
+import ./refusal { Refusal }
+import ./revision { accounts_for, fits }
 import ./counting { once_if }
 
 // An edition's whole list of codes, and a fate for every code of the edition before.

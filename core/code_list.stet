@@ -1,5 +1,5 @@
 // Checks the codes that an edition's changes produce against the caller's own list of them.
-import ./revision { Refusal }
+import ./refusal { Refusal }
 
 // Fails unless the list has just the codes that were produced, once each and in any order.
 pub fn check_list(produced: Set<Text>, listed: [Text]) fails Refusal {

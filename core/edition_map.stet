@@ -4,7 +4,7 @@ part proofs/totals
 
 import ./fate { Fate }
 import ./history { History, Match, Parcel, Unknown }
-import ./revision { Refusal }
+import ./refusal { Refusal }
 import ./series { EditionCodes, SeriesGroup, codes_at, count_in }
 import ./totals {
   GroupTotals, Overflow, Total, add_up, are_counted, exact_sum, find_changes, fits_int, is_total_of,

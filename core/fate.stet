@@ -69,3 +69,27 @@ pub spec fn gains(fates: Fates, target: Text) -> Bool {
     }
   }
 }
+
+pub spec fn is_well_formed(fate: Fate) -> Bool {
+  if fate is :split(parts) { parts.size > 0 and parts.all_distinct(part => part) } else { true }
+}
+
+pub spec fn has_fate(code: Text, stated: [(Text, Fate)]) -> Bool {
+  any (source, _) in stated { source == code }
+}
+
+pub spec fn count_fates(code: Text, stated: [(Text, Fate)]) -> Int {
+  stated.count(((source, _)) => source == code)
+}
+
+pub spec fn is_target(code: Text, stated: [(Text, Fate)]) -> Bool {
+  any (_, fate) in stated { fate.leads_to(code) }
+}
+
+// Whether one code is continued as this one, and another's fate leads to it too.
+pub spec fn is_shared(code: Text, stated: [(Text, Fate)]) -> Bool {
+  any (source, fate) in stated {
+    fate == :continued(code)
+      and any (other, other_fate) in stated { other != source and other_fate.leads_to(code) }
+  }
+}

@@ -13,7 +13,8 @@ import ./fate { Fate, Fates, continues, gains, links, loses }
 import ./groups { Comparison, Group, Side, count_from, count_to, find_groups }
 import ./partition { Place }
 import ./quoting { quoted }
-import ./revision { Refusal, Revision, accounts_for, fits }
+import ./refusal { Refusal }
+import ./revision { Revision, accounts_for, fits }
 import ./route { can_follow, is_unbroken, loses_along, reaches }
 import ./series {
   EditionCodes, SeriesGroup, are_chained, are_tied, chain_groups, codes_at, count_in, keeps_ties,

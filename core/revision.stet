@@ -1,11 +1,11 @@
-// Checks a new edition against the one before it, and links their codes in both directions.
-import ./fate { Fate, Fates, continues, gains, links, loses }
-import ./quoting { quoted, quoted_list }
+// Checks an edition against the one before it, and links their codes in both directions.
+import ./fate { Fate, Fates, continues, gains, is_well_formed, links, loses }
+import ./refusal { Refusal }
 
 pub type Revision {
   // What became of each code of the earlier edition.
   pub readonly forward: Fates,
-  // Where each code of the new edition came from, in the order that the codes were listed.
+  // Where each code of the later edition came from, in the order that the codes were listed.
   pub readonly backward: Fates,
 }
   // Both directions tell the same story.
@@ -21,62 +21,7 @@ pub type Revision {
     loses(@backward, target) == (@backward.has(target) and gains(@forward, target))
   }
 
-// Why an edition wasn't accepted.
-pub type Refusal =
-  | duplicate_edition(Text)
-  | duplicate_code(Text)
-  // A fate was stated for a code that isn't in the edition before.
-  | unknown_source(Text)
-  | duplicate_fate(Text)
-  // These codes of the edition before were given no fate.
-  | unaccounted(List<Text>)
-  // This code's split has no parts, or names a part twice.
-  | invalid_split(Text)
-  // A fate leads to this code, which isn't in the new edition.
-  | unknown_target(Text)
-  // This new code continues one code and takes ground from another, so it isn't an exact match.
-  | shared_continuation(Text)
-  // Only `add_changes` gives the rest. A fate leads to this earlier code, which has none itself.
-  | target_without_fate(Text)
-  // This code was given as new, but it's in the edition before and has no fate.
-  | new_code_carries_on(Text)
-  // This code was given as new, but a fate leads to it.
-  | new_code_is_target(Text)
-  // The codes that the changes produce and the caller's list lacks, in the edition's order, and
-  // those that only the list has, in its order.
-  | list_mismatch(only_produced: List<Text>, only_listed: List<Text>)
-
-pub Refusal is Shown {
-  fn text(self) -> Text {
-    match self {
-      :duplicate_edition(name) => "there's already an edition named {quoted(name)}"
-      :duplicate_code(code) => "code {quoted(code)} is listed twice"
-      :unknown_source(code) => "code {quoted(code)} has a fate, but isn't in the previous edition"
-      :duplicate_fate(code) => "code {quoted(code)} has more than one fate"
-      :unaccounted(codes) =>
-        "these codes of the previous edition have no fate: {quoted_list(codes)}"
-      :invalid_split(code) => "the split of code {quoted(code)} has no parts, or names one twice"
-      :unknown_target(code) => "a fate leads to code {quoted(code)}, which isn't in the new edition"
-      :shared_continuation(code) =>
-        "code {quoted(code)} continues one code, so no other can lead to it"
-      :target_without_fate(code) => "a fate leads to code {quoted(code)}, which has no fate: "
-        + "give it one, such as merged into itself"
-      :new_code_carries_on(code) => "code {quoted(code)} carries on from the edition before: "
-        + "to reuse its spelling, give the old {quoted(code)} a fate"
-      :new_code_is_target(code) => "code {quoted(code)} isn't new, since a fate leads to it"
-      :list_mismatch(only_produced, only_listed) => "the changes don't match the list"
-        + clause("produced but not listed", only_produced)
-        + clause("listed but not produced", only_listed)
-    }
-  }
-}
-
-// A part of a message that lists some codes, and is left out if there are none.
-fn clause(label: Str, codes: [Text]) -> Text {
-  if codes.is_empty() { "" } else { "; {label}: {quoted_list(codes)}" }
-}
-
-// Links the earlier edition's codes to the new edition's `codes`, by the fates that were stated.
+// Links the earlier edition's codes to the later edition's `codes`, by the fates that were stated.
 pub fn Revision.new(earlier: Set<Text>, codes: [Text], stated: [(Text, Fate)]) -> Revision {
   claim succeeds == (accounts_for(stated, earlier) and fits(stated, codes))
   claim if fails refusal { refusal.is_true_of(earlier, codes, stated) }
@@ -148,7 +93,7 @@ fn is_valid_split(parts: [Text]) -> Bool {
   not parts.is_empty() and Set.of(parts).size == parts.size
 }
 
-// Returns where each of the new codes came from.
+// Returns where each of the later edition's codes came from.
 fn invert(forward: Fates, codes: [Text]) -> Fates fails Refusal {
   proved require every _, fate in forward { is_well_formed(fate) }
   claim succeeds == (codes.all_distinct(code => code) and can_invert(forward, codes))
@@ -315,8 +260,8 @@ fn link_back(edit origins: Fates, source: Text, fate: Fate) fails Refusal {
   }
 }
 
-// Adds a source that had the given fate to a new code's origin. Returns false if a continued code
-// would have to share the new code with another source.
+// Adds a source that had the given fate to the origin of one of its targets. Returns false if a
+// continued code would have to share that target with another source.
 fn add_source(edit origin: Fate, source: Str, fate: Fate) -> Bool {
   claim result == can_join(old origin, fate)
   claim if result {
@@ -356,7 +301,8 @@ pub spec fn accounts_for(stated: [(Text, Fate)], earlier: Set<Text>) -> Bool {
     and stated.all_distinct(((source, _)) => source)
 }
 
-// The new codes differ, the fates lead only to them, and a continued code has no second source.
+// The later edition's codes differ, the fates lead only to them, and a continued code has no second
+// source.
 pub spec fn fits(stated: [(Text, Fate)], codes: [Text]) -> Bool {
   codes.all_distinct(code => code)
     and (every (_, fate) in stated {
@@ -369,61 +315,6 @@ pub spec fn fits(stated: [(Text, Fate)], codes: [Text]) -> Bool {
         if fate is :continued(target) and other_fate.leads_to(target) { other == source }
       }
     }
-}
-
-// Whether a refusal names a real mistake in the codes or the fates of an edition that's given in
-// full.
-internal spec fn Refusal.is_true_of(
-  self,
-  earlier: Set<Text>,
-  codes: [Text],
-  stated: [(Text, Fate)],
-) -> Bool {
-  match self {
-    :duplicate_code(code) => codes.count_of(code) > 1
-    :unknown_target(code) => is_target(code, stated) and not codes.has(code)
-    :shared_continuation(code) => is_shared(code, stated)
-    else => @is_true_of_sources(earlier, stated)
-  }
-}
-
-// Whether it names one in what's said to have become of the earlier codes.
-spec fn Refusal.is_true_of_sources(self, earlier: Set<Text>, stated: [(Text, Fate)]) -> Bool {
-  match self {
-    :unknown_source(code) => has_fate(code, stated) and not earlier.has(code)
-    :duplicate_fate(code) => count_fates(code, stated) > 1
-    :unaccounted(missing) => not missing.is_empty() and every code: Text {
-      missing.has(code) == (earlier.has(code) and not has_fate(code, stated))
-    }
-    :invalid_split(code) => any (source, fate) in stated {
-      source == code and not is_well_formed(fate)
-    }
-    else => false
-  }
-}
-
-// Whether one code is continued as this one, and another's fate leads to it too.
-pub spec fn is_shared(code: Text, stated: [(Text, Fate)]) -> Bool {
-  any (source, fate) in stated {
-    fate == :continued(code)
-      and any (other, other_fate) in stated { other != source and other_fate.leads_to(code) }
-  }
-}
-
-spec fn has_fate(code: Text, stated: [(Text, Fate)]) -> Bool {
-  any (source, _) in stated { source == code }
-}
-
-pub spec fn count_fates(code: Text, stated: [(Text, Fate)]) -> Int {
-  stated.count(((source, _)) => source == code)
-}
-
-pub spec fn is_target(code: Text, stated: [(Text, Fate)]) -> Bool {
-  any (_, fate) in stated { fate.leads_to(code) }
-}
-
-pub spec fn is_well_formed(fate: Fate) -> Bool {
-  if fate is :split(parts) { parts.size > 0 and parts.all_distinct(part => part) } else { true }
 }
 
 spec fn can_invert(forward: Fates, codes: [Text]) -> Bool {
