@@ -77,7 +77,7 @@ internal fn History.position(self, edition: Str) -> Int fails Unknown {
 // The position of an edition that has to have this code.
 internal fn History.locate(self, edition: Str, code: Str) -> Int fails Unknown {
   at = @position(edition)
-  if not @revisions[at].has_code(code) { fail :code(edition, code) }
+  if @revisions[at].position_of(code) is none { fail :code(edition, code) }
   at
 }
 

@@ -44,10 +44,11 @@ pub fn Revision.codes(self) -> List<Text> { @backward.keys() }
 
 pub fn Revision.code_set(self) -> Set<Text> { Set.of(@codes()) }
 
-pub fn Revision.has_code(self, code: Str) -> Bool { @backward.has(code) }
-
 // How many codes the later edition listed before this one.
 pub fn Revision.position_of(self, code: Str) -> Int? { @backward.position(code) }
+
+// If this were ordinary code, the `proved require`s that call it would fail test/importer.sh.
+pub spec fn Revision.has_code(self, code: Text) -> Bool { @backward.has(code) }
 
 // Returns the stated fates, if there's exactly one for each earlier code.
 fn account_for(earlier: Set<Text>, stated: [(Text, Fate)]) -> Fates fails Refusal {
