@@ -1,53 +1,158 @@
-// Writes out in full an edition that was given by its changes alone, and says why it's refused.
-import ./fate { Fate, count_fates, is_shared, is_target, is_well_formed }
+// Works out an edition from its changes alone, or says why it's refused.
+import ./fate { Fate, Fates, continues, is_shared, is_target, is_well_formed }
 import ./refusal { Refusal }
-import ./revision { accounts_for, fits }
-import ./counting { once_if }
+import ./revision { Revision, collect_fates }
+import ./unlinked_codes { UnlinkedCodes }
 
-// An edition's whole list of codes, and a fate for every code of the edition before.
-pub data FullEdition { codes: List<Text>, fates: List<(Text, Fate)> }
+// The later edition's codes so far, and the first that was found to be contested: it carries on or
+// continues a code, and yet has a second source.
+type Draft { codes: UnlinkedCodes, contested: Text? }
 
-// Continues each earlier code that has no fate as itself. Mistakes are kept, so that the edition is
-// refused for them. For example, a code that's wrongly given as new ends up listed twice.
-pub fn state_in_full(
-  earlier: Set<Text>,
-  changed: [(Text, Fate)],
-  new_codes: [Text],
-) -> FullEdition {
-  claim result.spells_out(earlier, changed, new_codes)
-  claim (accounts_for(result.fates, earlier) and fits(result.fates, result.codes))
-    == (are_consistent(changed, earlier) and are_new(new_codes, earlier, changed))
-
-  unchanged = unchanged_codes(earlier, changed)
-  FullEdition {
-    codes: list_codes(unchanged, changed, new_codes),
-    fates: list_fates(unchanged, changed),
+// Checks an edition's changes, and links it to the one before. If they have several mistakes, the
+// first that these checks find is reported: one in a fate, then in a new code, then in a target.
+pub fn revise_by_changes(earlier: Set<Text>, changed: [(Text, Fate)], new_codes: [Text]) -> Revision
+    fails Refusal {
+  claim succeeds == (are_consistent(changed, earlier) and are_new(new_codes, earlier, changed))
+  claim if fails refusal { is_true_of_changes(refusal, earlier, changed, new_codes) }
+  claim if succeeds { result.records(earlier, changed) }
+  claim if succeeds { are_all_codes(result.codes(), earlier, changed, new_codes) }
+  claim if succeeds {
+    every code: Text {
+      if carries_on(code, earlier, changed) { continues(result.forward, code, code) }
+    }
   }
+
+  var fates = collect_fates(earlier, changed)
+  unchanged = earlier.keys().filter(code => not fates.has(code))
+  var later = inherit(unchanged, changed)
+  add_new_codes(edit later.codes, new_codes, unchanged)
+  if later.contested is some(code) {
+    if states_sharing(changed, code) { fail :shared_continuation(code) }
+    fail :target_without_fate(code)
+  }
+
+  // Every mistake has been ruled out, so `Revision.new` has nothing to refuse.
+  prove are_consistent(changed, earlier) and are_new(new_codes, earlier, changed)
+  prove every code: Text {
+    later.codes.has(code) == is_produced(code, earlier, changed, new_codes)
+  }
+
+  continue_as_themselves(edit fates, unchanged)
+  prove every code: Text { fates.has(code) == earlier.has(code) }
+  Revision.new(fates, later.codes)
 }
 
-// Turns a refusal of the edition that `state_in_full` wrote into one of the changes as they were
-// given. One that's already true of them is kept.
-pub fn restate_refusal(
-  refusal: Refusal,
-  earlier: Set<Text>,
-  changed: [(Text, Fate)],
-  new_codes: [Text],
-) -> Refusal {
-  claim if refusal is :duplicate_edition(_) { result == refusal }
-  claim every full: FullEdition {
-    if full.spells_out(earlier, changed, new_codes)
-        and refusal.is_true_of(earlier, full.codes, full.fates) {
-      is_true_of_changes(result, earlier, changed, new_codes)
+// Lists the codes that carry on, and then those that the fates lead to.
+fn inherit(unchanged: [Text], changed: [(Text, Fate)]) -> Draft {
+  claim every code: Text {
+    result.codes.has(code) == (unchanged.has(code) or is_target(code, changed))
+  }
+
+  claim if result.contested is some(code) {
+    is_contested(code, unchanged, changed)
+  } else {
+    every code: Text { not is_contested(code, unchanged, changed) }
+  }
+
+  var codes = UnlinkedCodes.new(), continued = Set.of(unchanged), contested: Text? = none
+  for at, code in unchanged {
+    invariant every other: Text { codes.has(other) == unchanged[..at].has(other) }
+
+    codes.add(code)
+  }
+
+  for at, (_, fate) in changed {
+    invariant every code: Text {
+      codes.has(code) == (unchanged.has(code) or is_target(code, changed[..at]))
+    }
+
+    invariant every code: Text {
+      continued.has(code)
+        == (unchanged.has(code) or any i in 0..at { changed[i].1 == :continued(code) })
+    }
+
+    invariant if contested is some(code) {
+      is_contested(code, unchanged, changed)
+    } else {
+      every code: Text { not is_contested(code, unchanged, changed[..at]) }
+    }
+
+    if fate is :continued(target) { continued.add(target) }
+    found = add_targets(edit codes, fate.targets(), continued)
+    if contested is none { contested = found }
+  }
+
+  Draft { codes, contested }
+}
+
+// Lists one fate's targets. Returns the first that was there already and is among the `continued`.
+fn add_targets(edit codes: UnlinkedCodes, targets: [Text], continued: Set<Text>) -> Text? {
+  claim every code: Text {
+    codes.has(code) == ((old codes).has(code) or targets.has(code))
+  }
+
+  claim if result is some(code) {
+    targets.has(code)
+      and continued.has(code)
+      and ((old codes).has(code) or targets.count_of(code) > 1)
+  } else {
+    every code in targets { not ((old codes).has(code) and continued.has(code)) }
+  }
+
+  var found: Text? = none
+  for at, target in targets {
+    invariant every code: Text {
+      codes.has(code) == ((old codes).has(code) or targets[..at].has(code))
+    }
+
+    invariant if found is some(code) {
+      targets.has(code)
+        and continued.has(code)
+        and ((old codes).has(code) or targets.count_of(code) > 1)
+    } else {
+      every code in targets[..at] { not ((old codes).has(code) and continued.has(code)) }
+    }
+
+    was_there = not codes.add(target)
+    if found is none and was_there and continued.has(target) { found = target }
+  }
+
+  found
+}
+
+// Lists the new codes last, and refuses the first that the edition already has.
+fn add_new_codes(edit codes: UnlinkedCodes, new_codes: [Text], unchanged: [Text]) fails Refusal {
+  claim succeeds
+    == (new_codes.all_distinct(code => code)
+      and every code in new_codes { not (old codes).has(code) })
+  claim if fails refusal {
+    match refusal {
+      :duplicate_code(code) => new_codes.count_of(code) > 1
+      :new_code_carries_on(code) => new_codes.has(code) and unchanged.has(code)
+      :new_code_is_target(code) =>
+        new_codes.has(code) and (old codes).has(code) and not unchanged.has(code)
+      else => false
     }
   }
 
-  match refusal {
-    :duplicate_code(code) if new_codes.count(other => other == code) < 2 => {
-      is_unchanged = unchanged_codes(earlier, changed).has(code)
-      if is_unchanged { :new_code_carries_on(code) } else { :new_code_is_target(code) }
+  claim if succeeds {
+    every code: Text {
+      codes.has(code) == ((old codes).has(code) or new_codes.has(code))
     }
-    :shared_continuation(code) if not states_sharing(changed, code) => :target_without_fate(code)
-    else => refusal
+  }
+
+  for at, code in new_codes {
+    invariant every other: Text {
+      codes.has(other) == ((old codes).has(other) or new_codes[..at].has(other))
+    }
+
+    invariant new_codes[..at].all_distinct(done => done)
+    invariant every done in new_codes[..at] { not (old codes).has(done) }
+
+    if codes.add(code) { continue }
+    if new_codes.count(other => other == code) > 1 { fail :duplicate_code(code) }
+    if unchanged.has(code) { fail :new_code_carries_on(code) }
+    fail :new_code_is_target(code)
   }
 }
 
@@ -59,77 +164,22 @@ fn states_sharing(changed: [(Text, Fate)], code: Text) -> Bool {
   changed.any(((other, fate)) => other != source and fate.targets().has(code))
 }
 
-fn unchanged_codes(earlier: Set<Text>, changed: [(Text, Fate)]) -> List<Text> {
-  claim every code: Text { result.has(code) == carries_on(code, earlier, changed) }
-  claim result.all_distinct(code => code)
+fn continue_as_themselves(edit fates: Fates, unchanged: [Text]) {
+  claim every code: Text {
+    fates.get(code)
+      == if unchanged.has(code) { some(Fate.continued(code)) } else { (old fates).get(code) }
+  }
 
-  sources = Set<Text>.of(changed.map(((source, _)) => source))
-  earlier.keys().filter(code => not sources.has(code))
+  for code in unchanged { fates[code] = :continued(code) }
 }
 
-fn list_codes(unchanged: [Text], changed: [(Text, Fate)], new_codes: [Text]) -> List<Text> {
-  claim every code: Text {
-    result.has(code) == (unchanged.has(code) or is_target(code, changed) or new_codes.has(code))
+// Whether a fate leads to a code that carries on, or that another fate continues a code as.
+spec fn is_contested(code: Text, unchanged: [Text], changed: [(Text, Fate)]) -> Bool {
+  any i in 0..changed.size {
+    changed[i].1.leads_to(code)
+      and (unchanged.has(code)
+        or any j in 0..changed.size { j != i and changed[j].1 == :continued(code) })
   }
-
-  claim result.all_distinct(code => code)
-    == (new_codes.all_distinct(code => code)
-      and every code in new_codes { not unchanged.has(code) and not is_target(code, changed) })
-
-  claim every code: Text {
-    result.count_of(code)
-      == new_codes.count_of(code) + once_if(unchanged.has(code) or is_target(code, changed))
-  }
-
-  // An unchanged code is listed once even if a fate leads to it, so the refusal blames that fate.
-  var inherited = Set.of(unchanged)
-  for at, (_, fate) in changed {
-    invariant every code: Text {
-      inherited.has(code) == (unchanged.has(code) or is_target(code, changed[..at]))
-    }
-
-    inherited.extend(fate.targets())
-  }
-
-  inherited.into_list() + new_codes
-}
-
-fn list_fates(unchanged: [Text], changed: [(Text, Fate)]) -> List<(Text, Fate)> {
-  claim every stated in changed { result.has(stated) }
-  claim every code in unchanged { result.has((code, Fate.continued(code))) }
-  claim every (code, fate) in result {
-    changed.has((code, fate)) or (unchanged.has(code) and fate == :continued(code))
-  }
-
-  claim if unchanged.all_distinct(code => code)
-      and every (source, _) in changed { not unchanged.has(source) } {
-    result.all_distinct(((source, _)) => source) == changed.all_distinct(((source, _)) => source)
-  }
-
-  claim every code: Text {
-    count_fates(code, result) == unchanged.count_of(code) + count_fates(code, changed)
-  }
-
-  unchanged.map(code => (code, Fate.continued(code))) + changed
-}
-
-// Whether this is the edition that the changes describe, with no repeats but those that they make.
-spec fn FullEdition.spells_out(
-  self,
-  earlier: Set<Text>,
-  changed: [(Text, Fate)],
-  new_codes: [Text],
-) -> Bool {
-  are_all_fates(@fates, earlier, changed)
-    and are_all_codes(@codes, earlier, changed, new_codes)
-    and (every code: Text {
-      if count_fates(code, @fates) > 1 { count_fates(code, changed) > 1 }
-    })
-    and every code: Text {
-      @codes.count_of(code)
-        == new_codes.count_of(code)
-          + once_if(carries_on(code, earlier, changed) or is_target(code, changed))
-    }
 }
 
 // Whether these are just the changed fates, and one that continues each other code as itself.

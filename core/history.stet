@@ -6,7 +6,7 @@ part proofs/adding, proofs/chains, proofs/ground, proofs/series
 
 import ./changes {
   are_all_codes, are_all_fates, are_consistent, are_new, carries_on, is_produced,
-  is_true_of_changes, restate_refusal, state_in_full,
+  is_true_of_changes, revise_by_changes,
 }
 import ./code_list { check_list, is_true_of_list }
 import ./fate { Fate, Fates, continues, gains, links, loses }
@@ -14,7 +14,7 @@ import ./groups { Comparison, Group, Side, count_from, count_to, find_groups }
 import ./partition { Place }
 import ./quoting { quoted }
 import ./refusal { Refusal }
-import ./revision { Revision, accounts_for, fits }
+import ./revision { Revision, accounts_for, fits, revise_in_full }
 import ./route { can_follow, is_unbroken, loses_along, reaches }
 import ./series {
   EditionCodes, SeriesGroup, are_chained, are_tied, chain_groups, codes_at, count_in, keeps_ties,

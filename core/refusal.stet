@@ -68,13 +68,16 @@ internal spec fn Refusal.is_true_of(
 ) -> Bool {
   match self {
     :duplicate_code(code) => codes.count_of(code) > 1
+    :unaccounted(missing) => not missing.is_empty() and every code: Text {
+      missing.has(code) == (earlier.has(code) and not has_fate(code, stated))
+    }
     :unknown_target(code) => is_target(code, stated) and not codes.has(code)
     :shared_continuation(code) => is_shared(code, stated)
     else => @is_true_of_sources(earlier, stated)
   }
 }
 
-// Whether it names one in what's said to have become of the earlier codes.
+// Whether it names one in the fates alone, whichever way their edition is given.
 internal spec fn Refusal.is_true_of_sources(
   self,
   earlier: Set<Text>,
@@ -83,9 +86,6 @@ internal spec fn Refusal.is_true_of_sources(
   match self {
     :unknown_source(code) => has_fate(code, stated) and not earlier.has(code)
     :duplicate_fate(code) => count_fates(code, stated) > 1
-    :unaccounted(missing) => not missing.is_empty() and every code: Text {
-      missing.has(code) == (earlier.has(code) and not has_fate(code, stated))
-    }
     :invalid_split(code) => any (source, fate) in stated {
       source == code and not is_well_formed(fate)
     }

@@ -1,6 +1,7 @@
 // Checks an edition against the one before it, and links their codes in both directions.
-import ./fate { Fate, Fates, continues, gains, is_well_formed, links, loses }
+import ./fate { Fate, Fates, continues, gains, has_fate, is_well_formed, links, loses }
 import ./refusal { Refusal }
+import ./unlinked_codes { UnlinkedCodes }
 
 pub type Revision {
   // What became of each code of the earlier edition.
@@ -21,21 +22,19 @@ pub type Revision {
     loses(@backward, target) == (@backward.has(target) and gains(@forward, target))
   }
 
-// Links the earlier edition's codes to the later edition's `codes`, by the fates that were stated.
-pub fn Revision.new(earlier: Set<Text>, codes: [Text], stated: [(Text, Fate)]) -> Revision {
-  claim succeeds == (accounts_for(stated, earlier) and fits(stated, codes))
-  claim if fails refusal { refusal.is_true_of(earlier, codes, stated) }
-  claim if succeeds { result.codes() == codes }
+// Links the earlier edition's codes, which are those that have fates, to the later edition's.
+pub fn Revision.new(take forward: Fates, take later: UnlinkedCodes) -> Revision fails Refusal {
+  proved require every _, fate in forward { is_well_formed(fate) }
+  claim succeeds == can_invert(old forward, (old later).in_order())
   claim if succeeds {
-    every code: Text { result.forward.has(code) == earlier.has(code) }
+    identical(result.forward, old forward) and result.codes() == (old later).in_order()
   }
 
   claim if succeeds {
-    every (code, fate) in stated { result.forward.get(code) == fate }
+    every code: Text { result.codes().has(code) == (old later).has(code) }
   }
 
-  forward = account_for(earlier, stated)
-  backward = invert(forward, codes)
+  backward = invert(forward, later)
   Revision { forward, backward }
 }
 
@@ -50,12 +49,26 @@ pub fn Revision.position_of(self, code: Str) -> Int? { @backward.position(code) 
 // If this were ordinary code, the `proved require`s that call it would fail test/importer.sh.
 pub spec fn Revision.has_code(self, code: Text) -> Bool { @backward.has(code) }
 
-// Returns the stated fates, if there's exactly one for each earlier code.
-fn account_for(earlier: Set<Text>, stated: [(Text, Fate)]) -> Fates fails Refusal {
-  claim succeeds == accounts_for(stated, earlier)
+// Checks an edition that's stated in full, and links it to the one before. If it has several
+// mistakes, the first that these checks find is reported.
+pub fn revise_in_full(earlier: Set<Text>, codes: [Text], stated: [(Text, Fate)]) -> Revision
+    fails Refusal {
+  claim succeeds == (accounts_for(stated, earlier) and fits(stated, codes))
+  claim if fails refusal { refusal.is_true_of(earlier, codes, stated) }
+  claim if succeeds { result.codes() == codes and result.records(earlier, stated) }
+
+  fates = collect_fates(earlier, stated)
+  missing = earlier.keys().filter(code => not fates.has(code))
+  if not missing.is_empty() { fail :unaccounted(missing) }
+  Revision.new(fates, UnlinkedCodes.of(codes))
+}
+
+// Returns the stated fates, if each is well formed and is the only one of an earlier code.
+pub fn collect_fates(earlier: Set<Text>, stated: [(Text, Fate)]) -> Fates fails Refusal {
+  claim succeeds == are_fates_of(stated, earlier)
   claim if fails refusal { refusal.is_true_of_sources(earlier, stated) }
   claim if succeeds {
-    every code: Text { result.has(code) == earlier.has(code) }
+    every code: Text { result.has(code) == has_fate(code, stated) }
   }
 
   claim if succeeds {
@@ -84,8 +97,6 @@ fn account_for(earlier: Set<Text>, stated: [(Text, Fate)]) -> Fates fails Refusa
     fates[code] = fate
   }
 
-  missing = earlier.keys().filter(code => not fates.has(code))
-  if not missing.is_empty() { fail :unaccounted(missing) }
   fates
 }
 
@@ -95,12 +106,14 @@ fn is_valid_split(parts: [Text]) -> Bool {
 }
 
 // Returns where each of the later edition's codes came from.
-fn invert(forward: Fates, codes: [Text]) -> Fates fails Refusal {
+fn invert(forward: Fates, take later: UnlinkedCodes) -> Fates fails Refusal {
   proved require every _, fate in forward { is_well_formed(fate) }
-  claim succeeds == (codes.all_distinct(code => code) and can_invert(forward, codes))
+
+  spec codes = (old later).in_order()
+
+  claim succeeds == can_invert(forward, codes)
   claim if fails refusal {
     match refusal {
-      :duplicate_code(code) => codes.count_of(code) > 1
       :unknown_target(code) => not codes.has(code)
         and any source: Text { links(forward, source, code) }
       :shared_continuation(code) => is_contested(forward, code)
@@ -127,7 +140,7 @@ fn invert(forward: Fates, codes: [Text]) -> Fates fails Refusal {
     }
   }
 
-  var origins = without_sources(codes)
+  var origins = later.into_origins()
   for source, fate in forward {
     invariant origins.keys() == codes
     invariant every a: Text, b: Text {
@@ -167,27 +180,6 @@ fn invert(forward: Fates, codes: [Text]) -> Fates fails Refusal {
     }
 
     link_back(edit origins, source, fate)
-  }
-
-  origins
-}
-
-fn without_sources(codes: [Text]) -> Fates fails Refusal {
-  claim succeeds == codes.all_distinct(code => code)
-  claim if fails refusal {
-    refusal is :duplicate_code(code) and codes.count_of(code) > 1
-  }
-
-  claim if succeeds {
-    result.keys() == codes and every _, origin in result { origin is :ended }
-  }
-
-  var origins = Fates()
-  for at, code in codes {
-    invariant origins.keys() == codes[..at]
-
-    if origins.has(code) { fail :duplicate_code(code) }
-    origins[code] = :ended
   }
 
   origins
@@ -293,13 +285,21 @@ fn add_source(edit origin: Fate, source: Str, fate: Fate) -> Bool {
   true
 }
 
+// Whether just the earlier codes have fates, and those that were stated are among them.
+pub spec fn Revision.records(self, earlier: Set<Text>, stated: [(Text, Fate)]) -> Bool {
+  (every code: Text { @forward.has(code) == earlier.has(code) })
+    and every (code, fate) in stated { @forward.get(code) == fate }
+}
+
+// Only earlier codes have fates, one each and well formed.
+pub spec fn are_fates_of(stated: [(Text, Fate)], earlier: Set<Text>) -> Bool {
+  (every (source, fate) in stated { earlier.has(source) and is_well_formed(fate) })
+    and stated.all_distinct(((source, _)) => source)
+}
+
 // Each earlier code has one well-formed fate, and no other code has any.
 pub spec fn accounts_for(stated: [(Text, Fate)], earlier: Set<Text>) -> Bool {
-  (every code in earlier {
-    any (source, _) in stated { source == code }
-  })
-    and (every (source, fate) in stated { earlier.has(source) and is_well_formed(fate) })
-    and stated.all_distinct(((source, _)) => source)
+  are_fates_of(stated, earlier) and every code in earlier { has_fate(code, stated) }
 }
 
 // The later edition's codes differ, the fates lead only to them, and a continued code has no second

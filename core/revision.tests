@@ -1,6 +1,6 @@
 // Revises an edition whose codes are A and B.
 fn revise(codes: [Text], stated: [(Text, Fate)]) -> Revision {
-  Revision.new(Set<Text>.of(["A", "B"]), codes, stated)
+  revise_in_full(Set<Text>.of(["A", "B"]), codes, stated)
 }
 
 test "a continued code leads back to its source, and a new one to nothing" {

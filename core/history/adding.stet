@@ -13,7 +13,8 @@ pub fn History.add_edition(edit self, name: Str, codes: [Text], fates: [(Text, F
     @editions() == (old self).editions() + [name] and @codes(name) == codes
   }
 
-  revision = @next_revision(name, codes, fates)
+  if @names.has(name) { fail :duplicate_edition(name) }
+  revision = revise_in_full(@latest_codes(), codes, fates)
   @names.add(name)
   @revisions.push(revision)
 }
@@ -22,6 +23,7 @@ pub fn History.add_edition(edit self, name: Str, codes: [Text], fates: [(Text, F
 // new. Every other code of the latest edition continues as itself, so no fate may lead to it. The
 // edition lists those codes first, then the ones that the fates lead to, and then the new ones.
 // If `listed` is given, it has to have just the edition's codes, once each and in any order.
+// A mistake in the name is reported first, then one in the changes, and then one in that list.
 pub fn History.add_changes(
   edit self,
   name: Str,
@@ -45,21 +47,11 @@ pub fn History.add_changes(
   // No slip in the changes can add a code to the caller's list, or leave one out.
   claim if succeeds and listed is some(codes) { @has_just(name, codes) }
 
-  full = state_in_full(@latest_codes(), fates, new_codes)
-  revision = @next_revision(name, full.codes, full.fates) catch refusal {
-    fail restate_refusal(refusal, @latest_codes(), fates, new_codes)
-  }
-
+  if @names.has(name) { fail :duplicate_edition(name) }
+  revision = revise_by_changes(@latest_codes(), fates, new_codes)
   if listed is some(codes) { check_list(revision.code_set(), codes) }
   @names.add(name)
   @revisions.push(revision)
-}
-
-// Checks an edition that's stated in full, without adding it.
-fn History.next_revision(self, name: Str, codes: [Text], fates: [(Text, Fate)]) -> Revision
-    fails Refusal {
-  if @names.has(name) { fail :duplicate_edition(name) }
-  Revision.new(@latest_codes(), codes, fates)
 }
 
 // The latest edition's codes, in the order that they were listed.
