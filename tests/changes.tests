@@ -1,4 +1,7 @@
 import editions { EditionMap, Fate, History }
+import random
+import ./model/drafts { Drafts, drafted_model }
+import ./model/inputs { random_names }
 import ./notation { shown_entries, shown_groups, shown_matches, shown_rows }
 import ./samples { starting_with }
 
@@ -162,4 +165,37 @@ test "names and codes are compared byte for byte" {
   expect history.codes("01") == ["01", "A", "b"]
   expect shown_groups(history.comparable_groups("1", "01"))
     == ["[01] [01] same", "[1] [] lost", "[a] [b] same", "[A] [A] same"]
+}
+
+test "editions give the model's answers, whether they're added in full or by their changes" (
+  drafts: Drafts,
+  seed: u64,
+) {
+  var rng = random.new(seed), model = drafted_model([]), mixed = model.history()
+  for at, draft in drafts {
+    var edition = draft.edition_after(model.editions[at].codes)
+    rng.shuffle(edit edition.fates)
+    if rng.chance(0.75) {
+      edition.codes = edition.listed_by_changes(model.editions[at].codes)
+      mixed.add_changes("{at + 1}", edition.changed(), edition.new_codes())
+    } else {
+      mixed.add_edition("{at + 1}", edition.codes, edition.fates)
+    }
+
+    model.add(edition)
+  }
+
+  names = random_names(model, edit rng)
+  for history in [mixed, model.history()] {
+    expect history.series(names) == model.series(names)
+    for start, edition in model.editions {
+      expect history.codes("{start}") == edition.codes
+      for end in 0..model.editions.size {
+        expect history.comparable_groups("{start}", "{end}") == model.groups(start, end)
+        for code in edition.codes {
+          expect history.translate("{start}", code, "{end}") == model.translate(start, code, end)
+        }
+      }
+    }
+  }
 }

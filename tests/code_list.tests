@@ -1,5 +1,7 @@
 // Editions that are added by their changes, and checked against a list of their codes.
 import editions { EditionMap, Fate, History }
+import random
+import ./model/drafts { Draft, Drafts, Letter, drafted_model }
 import ./notation { shown_entries, shown_rows }
 import ./samples { starting_with }
 
@@ -74,4 +76,33 @@ test "the first edition can be checked against a list" {
 
   history.add_changes("1", [], ["X", "Y"], listed: ["Y", "X"])
   expect history.codes("1") == ["X", "Y"]
+}
+
+test "changes are accepted with the model's codes in any order, and with no other list" (
+  drafts: Drafts,
+  draft: Draft,
+  letters: [Letter?; 5],
+  seed: u64,
+) {
+  model = drafted_model(drafts)
+  earlier = model.editions[drafts.size].codes
+  edition = draft.edition_after(earlier)
+  (fates, new_codes) = (edition.changed(), edition.new_codes())
+  produced = edition.listed_by_changes(earlier)
+  listed: List<Text> = letters.filter_map(letter => letter?.name)
+
+  var rng = random.new(seed), history = model.history()
+  if Set.of(listed).size < listed.size {
+    expect history.add_changes("next", fates, new_codes, listed) fails :duplicate_code(code)
+      and listed.count(other => other == code) > 1
+  } else if listed.sorted() != produced.sorted() {
+    expect history.add_changes("next", fates, new_codes, listed) fails :list_mismatch(lacks, adds)
+      and lacks == produced.filter(code => not listed.has(code))
+      and adds == listed.filter(code => not produced.has(code))
+  }
+
+  history.add_changes("next", fates, new_codes, rng.sample(produced, produced.size))
+  var unchecked = model.history()
+  unchecked.add_changes("next", fates, new_codes)
+  expect history == unchecked and history.codes("next") == produced
 }

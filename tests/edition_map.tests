@@ -1,4 +1,5 @@
-import editions { EditionMap }
+import editions { EditionMap, Entry }
+import ./model/drafts { Drafts, Letter, drafted_model }
 import ./notation { shown_entries, shown_rows }
 import ./samples { products, starting_with }
 
@@ -79,4 +80,37 @@ test "a merge that's undone leaves its codes related" {
   rows = map.totals(["1", "3"], value => value)
   expect shown_rows(rows) == ["[A B] [A B] same"]
   expect rows[0].totals == [:sum(3), :sum(12)] and rows[0].changes == [9]
+}
+
+test "a lookup returns the values of the codes that share ground" (
+  drafts: Drafts,
+  unset: Letter,
+  is_emptied: [Bool; 6],
+) {
+  model = drafted_model(drafts)
+  var map = EditionMap<Text>.new(model.history()), removed = Set<(Text, Text)>()
+  for at, edition in model.editions {
+    for code in edition.codes { map.put("{at}", code, "{code} of {at}") }
+    for code in edition.codes.filter(listed => is_emptied[at] or listed == unset.name) {
+      map.remove("{at}", code)
+      removed.add(("{at}", code))
+    }
+  }
+
+  for start, edition in model.editions {
+    for code in edition.codes {
+      related =
+        List.filled_by(model.editions.size, end => model.translate(start, code, end)).join([])
+      stored = related.filter(found => not removed.has((found.edition, found.code)))
+      expected = stored.map(found => Entry<Text> {
+        edition: found.edition,
+        code: found.code,
+        relation: found.relation,
+        value: "{found.code} of {found.edition}",
+      })
+
+      expect map.history.related("{start}", code) == related
+      expect map.lookup("{start}", code) == expected
+    }
+  }
 }

@@ -1,3 +1,5 @@
+import ./model/drafts { Drafts, drafted_model }
+import ./model/wide { wide_model, wide_pairs }
 import ./notation { shown_groups }
 import ./samples { products, rejoined, starting_with }
 
@@ -106,4 +108,37 @@ test "nothing is related across an empty edition" {
 test "both editions have to exist" {
   expect products().comparable_groups("1990", "2000") fails :edition("1990")
   expect products().comparable_groups("2000", "2030") fails :edition("2030")
+}
+
+test "groups and their codes are in the order that the codes were listed" (drafts: Drafts) {
+  model = drafted_model(drafts)
+  history = model.history()
+  for start in 0..model.editions.size {
+    for end in 0..model.editions.size {
+      expect history.comparable_groups("{start}", "{end}") == model.groups(start, end)
+    }
+  }
+}
+
+test "groups have each code once, say how their ground compares, and can't be smaller" (
+  drafts: Drafts,
+) {
+  model = drafted_model(drafts)
+  history = model.history()
+  for start, first in model.editions {
+    for end, second in model.editions {
+      groups = history.comparable_groups("{start}", "{end}")
+      expect groups.flat_map(group => group.from).sorted() == first.codes.sorted()
+      expect groups.flat_map(group => group.to).sorted() == second.codes.sorted()
+      for group in groups { model.check_group(group, start, end) }
+    }
+  }
+}
+
+test "groups agree with the model on dozens of codes" (seed: u64) {
+  model = wide_model(seed)
+  history = model.history()
+  for (start, end) in wide_pairs {
+    expect history.comparable_groups("{start}", "{end}") == model.groups(start, end)
+  }
 }

@@ -1,4 +1,8 @@
-import editions { History }
+import editions { Group, History }
+import random
+import ./model/drafts { Drafts, drafted_model }
+import ./model/inputs { random_names }
+import ./model/wide { wide_model }
 import ./notation { shown_series }
 import ./samples { districts, reused, starting_with }
 
@@ -42,4 +46,27 @@ test "a later merge joins a code that lost ground to one that gained some" {
   expect shown_series(history.series(["middle", "old"])) == ["[A] [A] lost", "[B] [B] gained"]
   expect shown_series(history.series(["middle", "new", "old"]))
     == ["[A B] [A B] [C] lost_and_gained same"]
+}
+
+test "a series agrees with the model" (drafts: Drafts, seed: u64) {
+  var rng = random.new(seed)
+  for model in [drafted_model(drafts), wide_model(seed)] {
+    names = random_names(model, edit rng)
+    expect model.history().series(names) == model.series(names)
+  }
+}
+
+test "a series of two editions agrees with their comparable groups" (drafts: Drafts) {
+  history = drafted_model(drafts).history()
+  for end in 1..=drafts.size {
+    for start in 0..end {
+      pairs = history.series(["{end}", "{start}"]).map(group => Group {
+        from: group.editions[0].codes,
+        to: group.editions[1].codes,
+        coverage: group.steps[0],
+      })
+
+      expect pairs == history.comparable_groups("{start}", "{end}")
+    }
+  }
 }

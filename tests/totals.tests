@@ -1,4 +1,8 @@
-import editions { EditionMap, Fate, GroupTotals, History }
+import editions { EditionMap, Fate, GroupTotals, History, Overflow }
+import random
+import ./model/drafts { Drafts, drafted_model }
+import ./model/ground { figures }
+import ./model/inputs { random_names, random_values }
 import ./notation { shown_rows }
 import ./samples { districts, reused, starting_with }
 
@@ -184,4 +188,25 @@ test "records can be totaled by either of their numbers" {
   households = map.totals(["1", "2"], census => census.households)
   expect households[0].totals == [:sum(580), :sum(610)]
   expect households[0].changes == [30]
+}
+
+test "totals agree with the model, or fail with a figure that won't fit" (
+  drafts: Drafts,
+  seed: u64,
+) {
+  model = drafted_model(drafts)
+  var rng = random.new(seed), map = EditionMap<Int>.new(model.history())
+  names = random_names(model, edit rng)
+  values = random_values(model, edit rng)
+  for (edition, code), value in values { map.put(edition, code, value) }
+
+  var overflows = List<Overflow>()
+  expected = model.series(names).filter_map(group => figures(group, values, edit overflows))
+  rows = map.totals(names, value => value) catch Overflow(overflow) {
+    expect overflows.has(overflow)
+    return
+  }
+
+  expect overflows == []
+  expect rows == expected
 }

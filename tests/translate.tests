@@ -1,4 +1,6 @@
 import editions { History }
+import ./model/drafts { Drafts, drafted_model }
+import ./model/wide { wide_model, wide_pairs }
 import ./notation { shown_matches }
 import ./samples { products, rejoined, starting_with }
 
@@ -57,4 +59,32 @@ test "an unknown edition or code is a failure" {
   expect history.translate("2010", "tea", "2000") fails :code("2010", "tea")
   expect history.related("2010", "tapes") fails :code("2010", "tapes")
   expect History.new().related("", "") fails :edition("")
+}
+
+test "a translation has the codes that share ground, and an exact one shares it all" (
+  drafts: Drafts,
+) {
+  model = drafted_model(drafts)
+  history = model.history()
+  for start, edition in model.editions {
+    for code in edition.codes {
+      for end in 0..model.editions.size {
+        matches = history.translate("{start}", code, "{end}")
+        expect matches == model.translate(start, code, end)
+        for found in matches.filter(each_match => each_match.relation is :exact) {
+          expect model.ground(end, [found.code]) == model.ground(start, [code])
+        }
+      }
+    }
+  }
+}
+
+test "translations agree with the model on dozens of codes" (seed: u64) {
+  model = wide_model(seed)
+  history = model.history()
+  for (start, end) in wide_pairs {
+    for code in model.editions[start].codes.first_items(5) {
+      expect history.translate("{start}", code, "{end}") == model.translate(start, code, end)
+    }
+  }
 }
