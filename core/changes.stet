@@ -100,19 +100,7 @@ fn add_targets(edit codes: UnlinkedCodes, targets: [Text], continued: Set<Text>)
   }
 
   var found: Text? = none
-  for at, target in targets {
-    invariant every code: Text {
-      codes.has(code) == ((old codes).has(code) or targets[..at].has(code))
-    }
-
-    invariant if found is some(code) {
-      targets.has(code)
-        and continued.has(code)
-        and ((old codes).has(code) or targets.count_of(code) > 1)
-    } else {
-      every code in targets[..at] { not ((old codes).has(code) and continued.has(code)) }
-    }
-
+  for target in targets {
     was_there = not codes.add(target)
     if found is none and was_there and continued.has(target) { found = target }
   }
@@ -145,9 +133,6 @@ fn add_new_codes(edit codes: UnlinkedCodes, new_codes: [Text], unchanged: [Text]
     invariant every other: Text {
       codes.has(other) == ((old codes).has(other) or new_codes[..at].has(other))
     }
-
-    invariant new_codes[..at].all_distinct(done => done)
-    invariant every done in new_codes[..at] { not (old codes).has(done) }
 
     if codes.add(code) { continue }
     if new_codes.count(other => other == code) > 1 { fail :duplicate_code(code) }

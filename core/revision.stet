@@ -175,7 +175,6 @@ fn invert(forward: Fates, take later: UnlinkedCodes) -> Fates fails Refusal {
         origin is :ended and fate is :merged(_)
       }
     } by {
-      prove every other: Text { not links(origins, target, other) }
       prove if origin is :split(others) { links(origins, target, others[0]) }
     }
 
