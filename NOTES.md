@@ -34,9 +34,6 @@ None.
   quotes is escaped.
 - A code that's split and then merged back together is overlapping, and not exact, though its group
   is marked as the same.
-- The fates don't say which ground went where. So after a merge and then a split, every source is
-  taken to overlap every part, and to lose ground if any part ends. If A and B merge and then split
-  into A and B again, a lookup of the new A returns the old B too, and all four share a group.
 - A lookup goes straight back or forward in time. The parts of a split aren't related to each other.
 - A comparable group's `lost` and `gained` are read from `from` to `to`, even if `to` is the earlier
   edition. Those of a series are always read forward in time.
