@@ -6,7 +6,7 @@ for the same thing. What a code stands for is called its *ground*.
 
 ## Getting started
 Add the package to your project with `stet add PATH/TO/THIS/FOLDER local/editions`. The first time,
-that takes a little over a minute, since it proves that the package can't panic.
+that takes about a minute, since it proves that the package can't panic.
 
 This program adds two editions, stores their sales and compares the totals. Save it as src/main.stet,
 and run it with `stet run`.
